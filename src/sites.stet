@@ -64,7 +64,7 @@ fn all_deletions(ours: SiteState, theirs: SiteState) -> Map<DeviceId, Size> {
     (result.get(device) else 0) == max(ours.deletions_by(device), theirs.deletions_by(device))
   }
 
-  var deletions = ours.deletions
+  var deletions = copy ours.deletions
   for device, count in theirs.deletions {
     deletions[device] = max(ours.deletions_by(device), count)
   }

@@ -1,0 +1,169 @@
+// A device's history: a log of recent entries, and a summary into which the older ones were folded.
+// Each author's entries are held in the order written, with no gaps, so one count for each author
+// says exactly what a journal holds.
+import ./sites { DeviceId, Note, Site, SiteState }
+
+// A note or a deletion, as the state in which its author left the site.
+pub data Entry { site: Site, state: SiteState }
+
+// Consecutive entries by one author, who wrote `start` others before them.
+pub data Run { start: Size = 0, entries: List<Frozen<Entry>> = [] }
+
+pub fn Run.end(self) -> Int { @start + @entries.size }
+
+pub type Journal {
+  pub readonly summary: Map<Site, SiteState> = Map(),
+  pub readonly log: List<Run>,  // One run for each author. What came before it is in the summary.
+}
+
+pub fn Journal.new(devices: Size) -> Journal { Journal { log: List.filled(devices, Run {}) } }
+
+pub fn Journal.log_size(self) -> Int { @log.sum(run => run.entries.size) }
+
+fn state_in(states: Map<Site, SiteState>, site: Site) -> SiteState {
+  states.get(site) else SiteState {}
+}
+
+pub spec fn covers_entries(bound: SiteState, site: Site, entries: [Frozen<Entry>]) -> Bool {
+  every entry in entries {
+    if entry.site == site { bound.covers(entry.state) }
+  }
+}
+
+pub spec fn covers_runs(bound: SiteState, site: Site, runs: [Run]) -> Bool {
+  every run in runs { covers_entries(bound, site, run.entries) }
+}
+
+// Whether the journal says nothing about `site` that `bound` doesn't cover.
+pub spec fn Journal.is_covered(self, site: Site, bound: SiteState) -> Bool {
+  bound.covers(state_in(@summary, site)) and covers_runs(bound, site, @log)
+}
+
+fn fold(edit states: Map<Site, SiteState>, entries: [Frozen<Entry>]) {
+  claim every site: Site {
+    every bound: SiteState {
+      bound.covers(state_in(states, site))
+        == (bound.covers(state_in(old states, site)) and covers_entries(bound, site, entries))
+    }
+  }
+
+  for at, entry in entries {
+    invariant every site: Site {
+      every bound: SiteState {
+        bound.covers(state_in(states, site))
+          == (bound.covers(state_in(old states, site))
+            and covers_entries(bound, site, entries[..at]))
+      }
+    }
+
+    states[entry.site] = state_in(states, entry.site).merged(entry.state)
+  }
+}
+
+// All that the summary and the log say about one site.
+pub fn Journal.state_of(self, site: Site) -> SiteState {
+  claim every bound: SiteState { bound.covers(result) == @is_covered(site, bound) }
+
+  var state = state_in(@summary, site)
+  for author, run in @log {
+    invariant every bound: SiteState {
+      bound.covers(state)
+        == (bound.covers(state_in(@summary, site)) and covers_runs(bound, site, @log[..author]))
+    }
+
+    spec earlier = state
+    for at, entry in run.entries {
+      invariant every bound: SiteState {
+        bound.covers(state)
+          == (bound.covers(earlier) and covers_entries(bound, site, run.entries[..at]))
+      }
+
+      if entry.site == site { state = state.merged(entry.state) }
+    }
+  }
+
+  state
+}
+
+// The conditions that a device reports: the standing note on each site that has one.
+pub fn Journal.conditions(self) -> Map<Site, Note> {
+  claim every site: Site { result.get(site) == @state_of(site).note }
+
+  var states = @summary
+  for author, run in @log {
+    invariant every site: Site {
+      every bound: SiteState {
+        bound.covers(state_in(states, site))
+          == (bound.covers(state_in(@summary, site)) and covers_runs(bound, site, @log[..author]))
+      }
+    }
+
+    fold(edit states, run.entries)
+  }
+
+  prove every site: Site { state_in(states, site).note == @state_of(site).note } by {
+    sites.same_note(state_in(states, site), @state_of(site))
+  }
+
+  var notes = Map<Site, Note>()
+  for site, state in states {
+    if state.note is some(note) { notes[site] = note }
+  }
+
+  notes
+}
+
+pub fn Journal.append(edit self, author: DeviceId, take entry: Entry) {
+  @log[author].entries.push(Frozen.of(entry))
+}
+
+// Moves entries from the log to the summary, until it has each author's first `counts[author]`.
+pub fn Journal.trim(edit self, counts: [Size]) {
+  require counts.size == @log.size
+  require every author, run in @log { counts[author] <= run.end() }
+
+  claim every site: Site { @state_of(site).note == (old self).state_of(site).note }
+  claim @log.size == old @log.size
+  claim every author, run in old @log {
+    @log[author].start == max(run.start, counts[author]) and @log[author].end() == run.end()
+  }
+
+  for author, count in counts {
+    invariant @log.size == old @log.size
+    invariant every other, run in old @log {
+      @log[other].end() == run.end()
+        and @log[other].start
+          == if other < author { max(run.start, counts[other]) } else { run.start }
+    }
+
+    invariant every site: Site {
+      every bound: SiteState {
+        @is_covered(site, bound) == (old self).is_covered(site, bound)
+      }
+    }
+
+    if count > @log[author].start { @trim_run(author, count) }
+  }
+
+  prove every site: Site { @state_of(site).note == (old self).state_of(site).note } by {
+    sites.same_note(@state_of(site), (old self).state_of(site))
+  }
+}
+
+fn Journal.trim_run(edit self, author: DeviceId, count: Size) {
+  require author < @log.size and @log[author].start <= count <= @log[author].end()
+
+  claim every site: Site {
+    every bound: SiteState {
+      @is_covered(site, bound) == (old self).is_covered(site, bound)
+    }
+  }
+
+  claim @log == (old @log).with_item_at(author, @log[author])
+  claim @log[author].start == count and @log[author].end() == (old @log[author]).end()
+
+  edit run = @log[author]
+  fold(edit @summary, run.entries[..count - run.start])
+  run.entries.remove_range(0, count - run.start)
+  run.start = count
+}

@@ -1,0 +1,44 @@
+const okau = Site { kind: :waterhole, name: "okau" }
+const north = Site { kind: :fence, name: "north" }
+
+fn Journal.note(edit self, author: DeviceId, site: Site, condition: Str) {
+  @append(author, Entry { site, state: @state_of(site).noted(author, 1, condition) })
+}
+
+fn Journal.delete(edit self, author: DeviceId, site: Site) {
+  @append(author, Entry { site, state: @state_of(site).deleted(author) })
+}
+
+// Two authors take turns, so that trimming only one of them folds entries out of order.
+fn sample() -> Journal {
+  var journal = Journal.new(2)
+  journal.note(0, okau, "full")
+  journal.note(1, okau, "low")
+  journal.note(1, north, "cut")
+  journal.delete(0, north)
+  journal
+}
+
+test "the conditions are the same however much is trimmed" {
+  var journal = sample()
+  counts: [Size; 2] = [each(0..3), each(0..3)]
+  journal.trim(counts)
+  expect journal.log_size() == 4 - counts.sum()
+  expect journal.conditions().keys() == [okau]
+  expect journal.conditions()[okau].condition == "low"
+}
+
+test "the summary has one line for each site, however many entries went into it" {
+  var journal = sample()
+  for _ in 0..100 { journal.note(1, okau, "dry") }
+  journal.trim([2, 102])
+  expect journal.log_size() == 0 and journal.summary.size == 2
+}
+
+test "trimming less than before changes nothing" {
+  var journal = sample()
+  journal.trim([2, 1])
+  before = journal
+  journal.trim([0, 1])
+  expect journal == before
+}
