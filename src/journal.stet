@@ -11,12 +11,26 @@ pub data Run { start: Size = 0, entries: List<Frozen<Entry>> = [] }
 
 pub fn Run.end(self) -> Int { @start + @entries.size }
 
+// The part of this run that follows its author's first `count` entries.
+pub fn Run.after(self, count: Size) -> Run {
+  skipped = (count - @start).clamp(0, @entries.size)
+  Run { start: @start + skipped, entries: copy @entries[skipped..] }
+}
+
 pub type Journal {
   pub readonly summary: Map<Site, SiteState> = Map(),
   pub readonly log: List<Run>,  // One run for each author. What came before it is in the summary.
 }
 
 pub fn Journal.new(devices: Size) -> Journal { Journal { log: List.filled(devices, Run {}) } }
+
+// How many of each author's entries the journal holds, in the log or in the summary.
+pub fn Journal.held(self) -> List<Size> {
+  claim result.size == @log.size
+  claim every author, run in @log { result[author] == run.end() }
+
+  @log.map(run => run.end())
+}
 
 pub fn Journal.log_size(self) -> Int { @log.sum(run => run.entries.size) }
 
@@ -115,6 +129,46 @@ pub fn Journal.conditions(self) -> Map<Site, Note> {
 
 pub fn Journal.append(edit self, author: DeviceId, take entry: Entry) {
   @log[author].entries.push(Frozen.of(entry))
+}
+
+// What the log has after each author's first `counts[author]` entries.
+pub fn Journal.runs_after(self, counts: [Size]) -> List<Run> {
+  require counts.size == @log.size
+
+  claim result.size == @log.size
+  claim every author, run in @log {
+    result[author].end() == run.end()
+      and result[author].start == max(run.start, min(counts[author], run.end()))
+  }
+
+  List.filled_by(@log.size, author => @log[author].after(counts[author]))
+}
+
+// Whether these runs can be added without leaving a gap.
+pub fn Journal.connects_to(self, runs: [Run]) -> Bool {
+  runs.size == @log.size and every author, run in runs { run.start <= @log[author].end() }
+}
+
+// Adds the entries that are new. One that's already held is skipped, even if it has left the log.
+pub fn Journal.add(edit self, runs: [Run]) {
+  require @connects_to(runs)
+
+  claim identical(@summary, old @summary) and @log.size == old @log.size
+  claim every author, run in old @log {
+    @log[author].start == run.start and @log[author].end() == max(run.end(), runs[author].end())
+  }
+
+  claim every author, run in old @log {
+    identical(
+      @log[author].entries,
+      run.entries
+        + runs[author].entries[min(run.end() - runs[author].start, runs[author].entries.size)..],
+    )
+  }
+
+  for author, run in runs {
+    @log[author].entries.extend(run.after(@log[author].end()).entries)
+  }
 }
 
 // Moves entries from the log to the summary, until it has each author's first `counts[author]`.

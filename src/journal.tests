@@ -42,3 +42,27 @@ test "trimming less than before changes nothing" {
   journal.trim([0, 1])
   expect journal == before
 }
+
+test "a journal catches up from what it lacks, and ignores it the second time" {
+  source = sample()
+  var journal = Journal.new(2)
+  runs = source.runs_after(journal.held())
+  journal.add(runs)
+  journal.add(runs)
+  expect journal == source
+  expect source.runs_after([1, 2]).map(run => run.entries.size) == [1, 0]
+}
+
+test "entries that were trimmed don't return to the log" {
+  var journal = sample()
+  runs = journal.runs_after([0, 0])
+  journal.trim([2, 1])
+  journal.add(runs)
+  expect journal.log_size() == 1 and journal.held() == [2, 2]
+}
+
+test "a trimmed log can't serve a journal that lacks what was trimmed" {
+  var source = sample()
+  source.trim([1, 0])
+  expect not Journal.new(2).connects_to(source.runs_after([0, 0]))
+}
