@@ -53,6 +53,11 @@ pub spec fn Journal.is_covered(self, site: Site, bound: SiteState) -> Bool {
   bound.covers(state_in(@summary, site)) and covers_runs(bound, site, @log)
 }
 
+// Whether `state` is all that the summary and the log say about `site`, and no more.
+pub spec fn Journal.amounts_to(self, site: Site, state: SiteState) -> Bool {
+  every bound: SiteState { bound.covers(state) == @is_covered(site, bound) }
+}
+
 fn fold(edit states: Map<Site, SiteState>, entries: [Frozen<Entry>]) {
   claim every site: Site {
     every bound: SiteState {
@@ -74,9 +79,8 @@ fn fold(edit states: Map<Site, SiteState>, entries: [Frozen<Entry>]) {
   }
 }
 
-// All that the summary and the log say about one site.
 pub fn Journal.state_of(self, site: Site) -> SiteState {
-  claim every bound: SiteState { bound.covers(result) == @is_covered(site, bound) }
+  claim @amounts_to(site, result)
 
   var state = state_in(@summary, site)
   for author, run in @log {
@@ -101,7 +105,9 @@ pub fn Journal.state_of(self, site: Site) -> SiteState {
 
 // The conditions that a device reports: the standing note on each site that has one.
 pub fn Journal.conditions(self) -> Map<Site, Note> {
-  claim every site: Site { result.get(site) == @state_of(site).note }
+  claim every site: Site {
+    any state: SiteState { @amounts_to(site, state) and result.get(site) == state.note }
+  }
 
   var states = @summary
   for author, run in @log {
@@ -115,13 +121,13 @@ pub fn Journal.conditions(self) -> Map<Site, Note> {
     fold(edit states, run.entries)
   }
 
-  prove every site: Site { state_in(states, site).note == @state_of(site).note } by {
-    sites.same_note(state_in(states, site), @state_of(site))
-  }
-
   var notes = Map<Site, Note>()
   for site, state in states {
     if state.note is some(note) { notes[site] = note }
+  }
+
+  prove every site: Site {
+    @amounts_to(site, state_in(states, site)) and notes.get(site) == state_in(states, site).note
   }
 
   notes
@@ -176,7 +182,13 @@ pub fn Journal.trim(edit self, counts: [Size]) {
   require counts.size == @log.size
   require every author, run in @log { counts[author] <= run.end() }
 
-  claim every site: Site { @state_of(site).note == (old self).state_of(site).note }
+  claim every site: Site {
+    every bound: SiteState {
+      @is_covered(site, bound) == (old self).is_covered(site, bound)
+    }
+  }
+
+  claim every site: Site { @conditions().get(site) == (old self).conditions().get(site) }
   claim @log.size == old @log.size
   claim every author, run in old @log {
     @log[author].start == max(run.start, counts[author]) and @log[author].end() == run.end()
@@ -197,10 +209,6 @@ pub fn Journal.trim(edit self, counts: [Size]) {
     }
 
     if count > @log[author].start { @trim_run(author, count) }
-  }
-
-  prove every site: Site { @state_of(site).note == (old self).state_of(site).note } by {
-    sites.same_note(@state_of(site), (old self).state_of(site))
   }
 }
 
