@@ -1,7 +1,7 @@
 // The rules that each device follows. They use no radio, clock or storage: whoever runs a device
 // has to save it before sending a message that it has made, as src/network.stet does.
 import ./journal { Entry, Journal, Run }
-import ./knowledge { Knowledge }
+import ./knowledge { Knowledge, station }
 import ./sites { DeviceId, Site, SiteState }
 
 pub type Device { pub readonly knowledge: Knowledge, pub readonly journal: Journal }
@@ -11,10 +11,22 @@ pub type Device { pub readonly knowledge: Knowledge, pub readonly journal: Journ
 pub type Message {
   pub readonly to: DeviceId,
   pub readonly knowledge: Knowledge,  // The sender's.
-  pub readonly runs: List<Run>,
+  pub readonly body: Body,
 }
   claim @to < @knowledge.devices() and @to != @knowledge.owner
-  claim ends_at(@runs, @knowledge)
+  claim ends_at(@body.runs(), @knowledge)
+
+  // A device that the sender knows to be retired gets nothing but the station's snapshot.
+  claim if @body is :snapshot(_) { @knowledge.owner == station } else { @knowledge.is_active(@to) }
+
+pub type Body = entries(List<Run>) | snapshot(Journal)
+
+pub fn Body.runs(self) -> [Run] {
+  match self {
+    :entries(runs) => runs
+    :snapshot(whole) => whole.log
+  }
+}
 
 // Whether the runs end just where the table's owner says that its own history does.
 pub spec fn ends_at(runs: [Run], table: Knowledge) -> Bool {
@@ -24,8 +36,17 @@ pub spec fn ends_at(runs: [Run], table: Knowledge) -> Bool {
 
 pub fn Message.from(self) -> DeviceId { @knowledge.owner }
 
-pub type Refusal = gap  // The message begins after entries that the receiver lacks.
-pub type Mistake = nothing_to_delete
+pub type Refusal =
+  | sender_retired  // Only the station deals with a retired device.
+  | old_snapshot    // The receiver has moved on since it was made.
+  | gap             // The message begins after entries that the receiver lacks.
+
+pub table Mistake   | message: Str {
+  nothing_to_delete | "that device has no note on that site"
+  not_the_station   | "only the station can retire a device"
+  retiring_station  | "the station can't be retired"
+  already_retired   | "that device is already retired"
+}
 
 pub fn Device.new(id: DeviceId, devices: Size) -> Device {
   Device { knowledge: Knowledge.new(id, devices), journal: Journal.new(devices) }
@@ -48,26 +69,97 @@ fn Device.write(edit self, site: Site, take state: SiteState) {
   @knowledge.count_own_entry()
 }
 
-// This device's table, and the entries that `peer` isn't known to hold.
-pub fn Device.message_for(self, peer: DeviceId) -> Message {
-  require peer < @knowledge.devices() and peer != @id()
+// Writes off a lost device. Nobody who has heard of this order waits for that device any longer.
+pub fn Device.retire(edit self, lost: DeviceId) {
+  require lost < @knowledge.devices()
 
-  Message { to: peer, knowledge: @knowledge, runs: @journal.runs_after(@knowledge.holds[peer]) }
+  claim succeeds == (@id() == station and lost != station and (old @knowledge).is_active(lost))
+  claim if fails { identical(self, old self) } else { not @knowledge.is_active(lost) }
+
+  if @id() != station { fail Mistake.not_the_station }
+  if lost == station { fail Mistake.retiring_station }
+  if not @knowledge.is_active(lost) { fail Mistake.already_retired }
+  @knowledge.give_order(lost)
 }
 
+pub fn Device.talks_to(self, peer: DeviceId) -> Bool {
+  @id() == station
+    or peer == station
+    or (@knowledge.is_active(@id()) and @knowledge.is_active(peer))
+}
+
+// This device's table, with the entries that `peer` isn't known to hold or else with a snapshot.
+pub fn Device.message_for(self, peer: DeviceId) -> Message? {
+  require peer < @knowledge.devices() and peer != @id()
+
+  if not @talks_to(peer) { return none }
+  body: Body = if @knowledge.is_active(peer) {
+    :entries(@journal.runs_after(@knowledge.holds[peer]))
+  } else {
+    :snapshot(@journal)
+  }
+
+  Message { to: peer, knowledge: @knowledge, body }
+}
+
+fn Device.refusal(self, message: Message) -> Refusal? {
+  sender = message.from()
+  theirs = message.knowledge
+  if message.body is :snapshot(whole) {
+    is_current =
+      theirs.orders[@id()] >= @knowledge.orders[@id()] and whole.connects_to(@journal.log)
+    return if is_current { none } else { :old_snapshot }
+  }
+
+  // The sender may bring the news of its own readmission.
+  is_retired =
+    theirs.orders[sender] <= @knowledge.orders[sender] and not @knowledge.is_active(sender)
+  if is_retired and @id() != station { return :sender_retired }
+  if @journal.connects_to(message.body.runs()) { none } else { :gap }
+}
+
+// A retired device rejoins in three messages. Its first hands over its unshared notes, the station
+// answers with a snapshot, and its next shows that it has installed that. Each can be repeated.
 pub fn Device.receive(edit self, message: Message) {
   require message.to == @id() and message.knowledge.devices() == @knowledge.devices()
 
   claim if fails { identical(self, old self) }
 
-  if not @journal.connects_to(message.runs) { fail Refusal.gap }
-  @journal.add(message.runs)
+  // A device hears that it's retired only from a snapshot.
+  claim if (old @knowledge).is_active(@id()) and not @knowledge.is_active(@id()) {
+    message.body is :snapshot(_)
+  }
+
+  if @refusal(message) is some(reason) { fail reason }
+  match message.body {
+    :entries(runs) => @journal.add(runs)
+    :snapshot(whole) => {
+      // Notes written since the handover are still in the old log, because the station lacks them.
+      former = replace(edit @journal, whole)
+      @journal.add(former.log)
+    }
+  }
+
   @knowledge.learn(message.knowledge)
+  if may_readmit(@knowledge, message) { @knowledge.give_order(message.from()) }
+}
+
+// Until they hear of a readmission, the others go on trimming whatever the station held before it.
+// So the returning device has to hold all of that first.
+fn may_readmit(table: Knowledge, message: Message) -> Bool {
+  sender = message.from()
+  table.owner == station
+    and not table.is_active(sender)
+    and message.knowledge.orders[sender] == table.orders[sender]
+    and table.holds[sender] == table.holds[station]
 }
 
 // Whether the sender of a message that was just received has something to learn in return.
 pub fn Device.owes_answer(self, message: Message) -> Bool {
-  @knowledge.holds != message.knowledge.holds
+  message.body is :snapshot(_)
+    or not @knowledge.is_active(message.from())
+    or @knowledge.holds != message.knowledge.holds
+    or @knowledge.orders != message.knowledge.orders
 }
 
 pub fn Device.trim(edit self) {
