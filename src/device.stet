@@ -130,6 +130,14 @@ pub fn Device.receive(edit self, message: Message) {
     message.body is :snapshot(_)
   }
 
+  // A deleted site comes back only by a note whose writer had heard of its deletions. That goes for
+  // the station when it takes a handover, and for the old log of a device that takes a snapshot.
+  claim every site: Site {
+    if succeeds and stays_deleted(site, old @journal, message.body) {
+      not @journal.conditions().has(site)
+    }
+  }
+
   if @refusal(message) is some(reason) { fail reason }
   match message.body {
     :entries(runs) => @journal.add(runs)
@@ -142,6 +150,13 @@ pub fn Device.receive(edit self, message: Message) {
 
   @knowledge.learn(message.knowledge)
   if may_readmit(@knowledge, message) { @knowledge.give_order(message.from()) }
+}
+
+spec fn stays_deleted(site: Site, own: Journal, body: Body) -> Bool {
+  match body {
+    :entries(runs) => own.must_stay_deleted(site, runs)
+    :snapshot(whole) => whole.must_stay_deleted(site, own.log)
+  }
 }
 
 // Until they hear of a readmission, the others go on trimming whatever the station held before it.

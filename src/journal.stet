@@ -3,6 +3,8 @@
 // says exactly what a journal holds.
 import ./sites { DeviceId, Note, Site, SiteState }
 
+part proofs/journal
+
 // A note or a deletion, as the state in which its author left the site.
 pub data Entry { site: Site, state: SiteState }
 
@@ -56,6 +58,22 @@ pub spec fn Journal.is_covered(self, site: Site, bound: SiteState) -> Bool {
 // Whether `state` is all that the summary and the log say about `site`, and no more.
 pub spec fn Journal.amounts_to(self, site: Site, state: SiteState) -> Bool {
   every bound: SiteState { bound.covers(state) == @is_covered(site, bound) }
+}
+
+// Whether the journal has no note on `site`, and every note on it in `runs` was written in
+// ignorance of one of the deletions that the journal holds.
+pub spec fn Journal.must_stay_deleted(self, site: Site, runs: [Run]) -> Bool {
+  any state: SiteState {
+    @amounts_to(site, state) and state.note is none and are_ignorant(runs, site, state)
+  }
+}
+
+pub spec fn are_ignorant(runs: [Run], site: Site, state: SiteState) -> Bool {
+  every run in runs {
+    every entry in run.entries {
+      entry.site != site or entry.state.note is none or not entry.state.knows_deletions_of(state)
+    }
+  }
 }
 
 fn fold(edit states: Map<Site, SiteState>, entries: [Frozen<Entry>]) {
@@ -172,8 +190,18 @@ pub fn Journal.add(edit self, runs: [Run]) {
     )
   }
 
+  claim every site: Site {
+    if (old self).must_stay_deleted(site, runs) { not @conditions().has(site) }
+  }
+
   for author, run in runs {
     @log[author].entries.extend(run.after(@log[author].end()).entries)
+  }
+
+  prove every site: Site {
+    if (old self).must_stay_deleted(site, runs) { @has_no_note(site) }
+  } by {
+    stays_deleted(old self, self, runs, site)
   }
 }
 

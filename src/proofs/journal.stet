@@ -1,0 +1,57 @@
+// Why adding entries to a journal revives no deleted site.
+part of journal
+
+spec fn Journal.has_no_note(self, site: Site) -> Bool {
+  every state: SiteState {
+    if @amounts_to(site, state) { state.note is none }
+  }
+}
+
+spec fn is_extension(before: Journal, after: Journal, runs: [Run]) -> Bool {
+  identical(after.summary, before.summary)
+    and after.log.size == before.log.size
+    and before.connects_to(runs)
+    and every author, run in before.log {
+      identical(
+        after.log[author].entries,
+        run.entries
+          + runs[author].entries[min(run.end() - runs[author].start, runs[author].entries.size)..],
+      )
+    }
+}
+
+proof fn stays_deleted(before: Journal, after: Journal, runs: [Run], site: Site) {
+  require is_extension(before, after, runs) and before.must_stay_deleted(site, runs)
+
+  claim after.has_no_note(site)
+
+  prove every was: SiteState {
+    every now: SiteState {
+      if before.amounts_to(site, was)
+          and was.note is none
+          and are_ignorant(runs, site, was)
+          and after.amounts_to(site, now) {
+        now.note is none
+      }
+    }
+  } by {
+    // The deletions alone, with no note, already cover all that the journal holds.
+    spec bare = SiteState { deletions: now.deletions }
+    prove after.is_covered(site, now)
+    prove every author, run in before.log { covers_entries(now, site, run.entries) } by {
+      prove covers_entries(now, site, after.log[author].entries)
+      prove every at, entry in run.entries { identical(entry, after.log[author].entries[at]) }
+    }
+
+    prove now.covers(was)
+    prove bare.covers(was)
+    prove before.is_covered(site, bare)
+    prove every author, run in after.log { covers_entries(bare, site, run.entries) } by {
+      prove covers_entries(now, site, run.entries)
+      prove covers_entries(bare, site, before.log[author].entries)
+    }
+
+    prove after.is_covered(site, bare)
+    prove bare.covers(now)
+  }
+}
