@@ -1,0 +1,192 @@
+// Runs the fleet through long random histories, beside a model that's written from the rules in
+// NOTES.md. The model never trims or merges: it keeps every entry, and who really holds it.
+import random
+import ./device { Mistake, Refusal }
+
+const places = [Site { kind: :waterhole, name: "okau" }, Site { kind: :fence, name: "north" }]
+
+type Written {
+  author: DeviceId,
+  site: Site,
+  seen: Set<Int>,    // The entries that its author held, as positions in the history.
+  condition: Text?,  // None for a deletion.
+  day: Int = 0,
+  revision: Int = 0,
+}
+
+type Model {
+  history: List<Written> = [],
+  memory: List<Set<Int>>,
+  flash: List<Set<Int>>,
+  air: List<Set<Int>> = [],  // All that each message's sender held.
+}
+
+// Of the notes that were written knowing every deletion of the site, the latest stands.
+fn Model.standing(self, held: Set<Int>, site: Site) -> Written? {
+  about = held.filter(at => @history[at].site == site)
+  deletions = about.filter(at => @history[at].condition is none)
+  notes = about.map(at => @history[at]).filter(entry => entry.condition is not none)
+  informed = notes.filter(note => deletions.all(at => note.seen.has(at)))
+  informed.max_by(note => (note.day, note.revision, note.author))
+}
+
+fn Model.write(edit self, author: DeviceId, site: Site, take condition: Text?, today: Int) {
+  replaced = @standing(@memory[author], site)
+  day = max(today, replaced?.day else today)
+  revision = (replaced?.revision else -1) + 1
+  @history.push(Written { author, site, seen: @memory[author], condition, day, revision })
+  @memory[author].add(@history.size - 1)
+  @flash[author] = @memory[author]
+}
+
+fn Model.counts(self, held: Set<Int>) -> List<Int> {
+  List.filled_by(@memory.size, author => held.count(at => @history[at].author == author))
+}
+
+type Trial { network: Network, model: Model, readmissions: Int = 0 }
+
+fn Trial.new(devices: Size) -> Trial {
+  empty = List.filled(devices, Set<Int>())
+  Trial { network: Network.new(devices), model: Model { memory: empty, flash: empty } }
+}
+
+fn Trial.send(edit self, from: DeviceId, to: DeviceId) -> Bool {
+  @model.flash[from] = @model.memory[from]
+  is_sent = @network.send(from, to)
+  if is_sent { @model.air.push(@model.memory[from]) }
+  is_sent
+}
+
+fn Trial.deliver(edit self, at: Size) -> Bool {
+  from = @network.air[at].from()
+  to = @network.air[at].to
+  was_active = @network.is_active(from)
+  owes_answer = @network.deliver(at) catch refusal {
+    expect refusal != Refusal.gap and to != station
+    return false
+  }
+
+  @model.memory[to].add_all(@model.air[at])
+  if @network.is_active(from) != was_active {
+    expect to == station and not was_active
+    @model.flash[station] = @model.memory[station]
+    @readmissions += 1
+  }
+
+  owes_answer
+}
+
+fn Trial.drop(edit self, at: Size) {
+  @network.drop(at)
+  _ = @model.air.remove(at)
+}
+
+// An exchange that breaks off after `messages`. They stay in the air, and may arrive again later.
+fn Trial.meet(edit self, first: DeviceId, second: DeviceId, messages: Int) {
+  for turn in 0..messages {
+    (from, to) = if turn % 2 == 0 { (first, second) } else { (second, first) }
+    if not (@send(from, to) and @deliver(@network.air.size - 1)) { return }
+  }
+}
+
+fn Trial.step(edit self, edit rng: random.Rng) {
+  devices = @model.memory.size
+  id = rng.below(devices)
+  other = (id + 1 + rng.below(devices - 1)) % devices
+  site = places[rng.below(places.size)]
+  match rng.below(20) {
+    0..=2 => {
+      condition = "note {@model.history.size}"
+      today = rng.below(4)  // The clocks disagree, and often tie.
+      @network.note(id, site, condition, today)
+      @model.write(id, site, condition, today)
+    }
+    3 => if @model.standing(@model.memory[id], site) is none {
+      expect @network.delete(id, site) fails Mistake.nothing_to_delete
+    } else {
+      @network.delete(id, site)
+      @model.write(id, site, none, 0)
+    }
+    4 => if id != station and @network.is_active(id) {
+      @network.retire(id)
+      @model.flash[station] = @model.memory[station]
+    }
+    5 | 6 => {
+      @network.crash(id)
+      @model.memory[id] = @model.flash[id]
+    }
+    7..=9 => @network.trim(id)
+    10 => { _ = @send(id, other) }
+    11..=13 => if not @network.air.is_empty() { _ = @deliver(rng.below(@network.air.size)) }
+    14 => if not @network.air.is_empty() { @drop(rng.below(@network.air.size)) }
+    else => @meet(id, other, rng.between(1, 5))
+  }
+}
+
+fn Trial.check(self) {
+  saved = @model.flash.map(held => @model.counts(held))
+  for id, own in @network.memory {
+    expect own.journal.held() == @model.counts(@model.memory[id])
+    conditions = own.journal.conditions()
+    for site in places {
+      expect conditions.get(site)?.condition == @model.standing(@model.memory[id], site)?.condition
+    }
+
+    for other, counts in saved {
+      if other == id { continue }
+      for author, count in counts {
+        expect own.knowledge.holds[other][author] <= count
+        if @network.is_active(other) { expect own.journal.log[author].start <= count }
+      }
+    }
+  }
+}
+
+// Everyone visits the station three times: to hand over, to catch up, and to hear that all have.
+fn Trial.check_settles(edit self) {
+  for _ in 0..3 {
+    for ranger in 1..@model.memory.size { @meet(ranger, station, 6) }
+  }
+
+  for id in 0..@model.memory.size {
+    @network.trim(id)
+    expect @network.is_active(id) and @network.memory[id].journal.log_size() == 0
+    expect @model.memory[id].size == @model.history.size
+  }
+
+  @check()
+}
+
+fn run_trial(seed: Int, devices: Size, steps: Int) -> Int {
+  var rng = random.new(seed), trial = Trial.new(devices)
+  for _ in 0..steps {
+    trial.step(edit rng)
+    trial.check()
+  }
+
+  readmissions = trial.readmissions
+  trial.check_settles()
+  readmissions
+}
+
+type Devices = Int where 2 <= it <= 5
+
+test "any history agrees with the model, and then settles" (seed: Int, devices: Devices) {
+  _ = run_trial(seed, devices, 150)
+}
+
+test "so does a long one, in which devices rejoin many times" {
+  expect run_trial(each(0..3), 4, 1000) >= 10
+}
+
+test "a crash forgets what was received, until the device has spoken of it" {
+  var trial = Trial.new(2)
+  trial.network.note(1, places[0], "low", 1)
+  trial.meet(1, station, 1)
+  trial.network.crash(station)
+  expect trial.network.memory[station].journal.held() == [0, 0]
+
+  trial.meet(1, station, 2)
+  trial.network.crash(station)
+  expect trial.network.memory[station].journal.held() == [0, 1]
+}
