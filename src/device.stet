@@ -4,6 +4,8 @@ import ./journal { Entry, Journal, Run }
 import ./knowledge { Knowledge, station }
 import ./sites { DeviceId, Site, SiteState }
 
+part proofs/device
+
 pub type Device { pub readonly knowledge: Knowledge, pub readonly journal: Journal }
   claim ends_at(@journal.log, @knowledge)
 
@@ -55,10 +57,14 @@ pub fn Device.new(id: DeviceId, devices: Size) -> Device {
 pub fn Device.id(self) -> DeviceId { @knowledge.owner }
 
 pub fn Device.note(edit self, site: Site, condition: Str, today: Int) {
+  claim @has_written_since(old self)
+
   @write(site, @journal.state_of(site).noted(@id(), today, condition))
 }
 
 pub fn Device.delete(edit self, site: Site) {
+  claim if fails { identical(self, old self) } else { @has_written_since(old self) }
+
   state = @journal.state_of(site)
   if state.note is none { fail Mistake.nothing_to_delete }
   @write(site, state.deleted(@id()))
@@ -92,6 +98,8 @@ pub fn Device.talks_to(self, peer: DeviceId) -> Bool {
 pub fn Device.message_for(self, peer: DeviceId) -> Message? {
   require peer < @knowledge.devices() and peer != @id()
 
+  claim if result is some(message) { message.to == peer and message.is_from(self) }
+
   if not @talks_to(peer) { return none }
   body: Body = if @knowledge.is_active(peer) {
     :entries(@journal.runs_after(@knowledge.holds[peer]))
@@ -123,7 +131,7 @@ fn Device.refusal(self, message: Message) -> Refusal? {
 pub fn Device.receive(edit self, message: Message) {
   require message.to == @id() and message.knowledge.devices() == @knowledge.devices()
 
-  claim if fails { identical(self, old self) }
+  claim if fails { identical(self, old self) } else { @has_received(message, old self) }
 
   // A device hears that it's retired only from a snapshot.
   claim if (old @knowledge).is_active(@id()) and not @knowledge.is_active(@id()) {
@@ -189,7 +197,7 @@ pub fn Device.trim(edit self) {
 
   // Trimming never changes the conditions that the device reports.
   claim @journal.conditions() == (old @journal).conditions()
-  claim identical(@knowledge, old @knowledge)
+  claim @has_trimmed_since(old self)
 
   counts = List.filled_by(@knowledge.devices(), author => @knowledge.held_by_all(author))
   @journal.trim(counts)

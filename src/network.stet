@@ -1,14 +1,76 @@
 // A simulated fleet: each device's memory and flash, and the messages in the air. A caller may take
 // these steps in any order, and so lose, delay or repeat a message, or crash a device, at any
 // point.
-import ./device { Device, Message }
-import ./knowledge { station }
+import ./device { Device, Message, Refusal }
+import ./knowledge { Knowledge, station }
 import ./sites { DeviceId, Site }
+
+part proofs/network
 
 pub type Network {
   pub readonly memory: List<Device>,
   pub readonly flash: List<Device>,  // What each device restarts from. A save is all or nothing.
   pub readonly air: List<Message> = [],
+}
+  claim is_fleet(@flash) and is_fleet(@memory) and @memory.size == @flash.size
+
+  // No table says that another device holds an entry which isn't in that device's flash.
+  claim every own in @memory { is_truthful(own.knowledge, @flash) }
+
+  // Whatever has left a log is in the flash of every other active device, even of one whose
+  // readmission the trimmer hasn't heard of.
+  claim every own in @memory { leaves_nobody_behind(own, @flash) }
+
+  // No step takes an entry out of a device's flash, though it may move from the log to the summary.
+  claim every method {
+    every id in 0..@flash.size {
+      every author in 0..@flash.size { saved(@flash, id, author) >= saved(old @flash, id, author) }
+    }
+  }
+
+  // This is what it takes to keep those true from one step to the next.
+  claim is_consistent(@memory, @flash, @air)
+
+spec fn is_fleet(devices: [Device]) -> Bool {
+  devices.size > 0 and every id, own in devices {
+    own.knowledge.owner == id and own.knowledge.orders.size == devices.size
+  }
+}
+
+// How many of `author`'s entries a device would still hold after a crash.
+spec fn saved(flash: [Device], id: Int, author: Int) -> Int {
+  if 0 <= id < flash.size and 0 <= author < flash[id].journal.log.size {
+    flash[id].journal.log[author].start + flash[id].journal.log[author].entries.size
+  } else {
+    0
+  }
+}
+
+// How many orders the station has really given about a device.
+spec fn orders_about(flash: [Device], id: Int) -> Int {
+  if flash.size > 0 and 0 <= id < flash[station].knowledge.orders.size {
+    flash[station].knowledge.orders[id]
+  } else {
+    0
+  }
+}
+
+spec fn counts_as_active(flash: [Device], id: Int) -> Bool { orders_about(flash, id) % 2 == 0 }
+
+spec fn is_truthful(table: Knowledge, flash: [Device]) -> Bool {
+  every id, row in table.holds {
+    every author, count in row { id == table.owner or count <= saved(flash, id, author) }
+  }
+}
+
+spec fn leaves_nobody_behind(own: Device, flash: [Device]) -> Bool {
+  every id in 0..flash.size {
+    every author, run in own.journal.log {
+      if id != own.knowledge.owner and counts_as_active(flash, id) {
+        run.start <= saved(flash, id, author)
+      }
+    }
+  }
 }
 
 pub fn Network.new(devices: Size) -> Network {
@@ -21,42 +83,61 @@ pub fn Network.new(devices: Size) -> Network {
 // Whether a device is active by the station's orders, which the others may not have heard yet.
 pub fn Network.is_active(self, id: DeviceId) -> Bool { @flash[station].knowledge.is_active(id) }
 
-fn Network.save(edit self, id: DeviceId) { @flash[id] = @memory[id] }
+fn Network.save(edit self, id: DeviceId) {
+  require id < @memory.size
+
+  proof after_save(@memory, @flash, @air, id, @memory[id])
+  @flash[id] = @memory[id]
+}
 
 pub fn Network.crash(edit self, id: DeviceId) { @memory[id] = @flash[id] }
 
 pub fn Network.note(edit self, id: DeviceId, site: Site, condition: Str, today: Int) {
   @memory[id].note(site, condition, today)
+  proof after_write(old @memory[id], @memory[id], @flash)
   @save(id)
 }
 
 pub fn Network.delete(edit self, id: DeviceId, site: Site) {
   @memory[id].delete(site)
+  proof after_write(old @memory[id], @memory[id], @flash)
   @save(id)
 }
 
 pub fn Network.retire(edit self, lost: DeviceId) {
   @memory[station].retire(lost)
+  proof after_save(old @memory, @flash, @air, station, @memory[station])
   @flash[station] = @memory[station]
 }
 
-pub fn Network.trim(edit self, id: DeviceId) { @memory[id].trim() }
+pub fn Network.trim(edit self, id: DeviceId) {
+  @memory[id].trim()
+  proof after_trim(old @memory[id], @memory[id], @flash)
+}
 
 // Puts a message at the end of `air`, or returns false if `from` won't talk to `to`.
 pub fn Network.send(edit self, from: DeviceId, to: DeviceId) -> Bool {
   // Others will trim on the strength of this message, so a crash mustn't be able to take it back.
   @save(from)
-  @air.push(@flash[from].message_for(to) else return false)
+  message = @flash[from].message_for(to) else return false
+  proof after_send(@flash[from], message, @flash)
+  @air.push(message)
   true
 }
 
 // Returns whether the receiver owes an answer. The message stays in the air until it's dropped.
 pub fn Network.deliver(edit self, at: Size) -> Bool {
+  // The station takes every handover, and no active device is sent a log that skips what it lacks.
+  claim if old @air[at].to == station { succeeds }
+  claim if (old self).is_active(old @air[at].to) { never fails Refusal.gap }
+
   to = @air[at].to
   @memory[to].receive(@air[at])
+  proof after_receive(old @memory[to], @memory[to], @air[at], @flash)
 
   // A readmission is saved at once, like any order. The rest can wait until the device speaks.
-  if @memory[station].knowledge.orders != @flash[station].knowledge.orders {
+  if to == station and @memory[station].knowledge.orders != @flash[station].knowledge.orders {
+    proof after_save(old @memory, @flash, @air, station, @memory[station])
     @flash[station] = @memory[station]
   }
 

@@ -1,0 +1,73 @@
+// What each of a device's steps does to its counts, which is all that the network's proof needs.
+part of device
+
+pub spec fn Device.has_written_since(self, before: Device) -> Bool {
+  own = before.knowledge.owner
+  @knowledge.owner == own
+    and @knowledge.orders == before.knowledge.orders
+    and (every author, run in before.journal.log { @journal.log[author].start == run.start })
+    and every id, row in before.knowledge.holds {
+      every author, count in row {
+        @knowledge.holds[id][author] == if id == own and author == own { count + 1 } else { count }
+      }
+    }
+}
+
+pub spec fn Device.has_trimmed_since(self, before: Device) -> Bool {
+  identical(@knowledge, before.knowledge) and every id, row in @knowledge.holds {
+    every author, run in @journal.log {
+      if @knowledge.orders[id] % 2 == 0 {
+        run.start <= max(before.journal.log[author].start, row[author])
+      }
+    }
+  }
+}
+
+pub spec fn Message.is_from(self, sender: Device) -> Bool {
+  identical(@knowledge, sender.knowledge) and match @body {
+    :entries(runs) => every author, run in runs {
+      run.start <= max(sender.journal.log[author].start, @knowledge.holds[@to][author])
+    }
+    :snapshot(whole) => identical(whole, sender.journal)
+  }
+}
+
+pub spec fn Device.has_received(self, message: Message, before: Device) -> Bool {
+  (ours, theirs) = (before.knowledge, message.knowledge)
+  @knowledge.owner == ours.owner
+    and message.to == ours.owner
+    and @knowledge.orders.size == ours.orders.size
+    and theirs.orders.size == ours.orders.size
+    and (every id, row in @knowledge.holds {
+      every author, count in row {
+        count == max(
+          ours.holds[id][author],
+          theirs.holds[if id == ours.owner { theirs.owner } else { id }][author],
+        )
+      }
+    })
+    and (every id, count in @knowledge.orders {
+      count == max(ours.orders[id], theirs.orders[id]) or @is_readmitting(id, message, before)
+    })
+    and every author, run in @journal.log {
+      run.start
+        == if message.body is :snapshot(whole) {
+          whole.log[author].start
+        } else {
+          before.journal.log[author].start
+        }
+    }
+}
+
+// The station readmits a device only on its word that it has heard of its retirement, and only if
+// it holds all that the station does.
+pub spec fn Device.is_readmitting(self, id: Int, message: Message, before: Device) -> Bool {
+  @knowledge.owner == station
+    and id == message.knowledge.owner
+    and id < @knowledge.orders.size
+    and id < before.knowledge.orders.size
+    and message.knowledge.orders[id] % 2 == 1
+    and message.knowledge.orders[id] >= before.knowledge.orders[id]
+    and @knowledge.orders[id] == message.knowledge.orders[id] + 1
+    and @knowledge.holds[id] == @knowledge.holds[station]
+}

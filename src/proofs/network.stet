@@ -1,0 +1,228 @@
+// Why no step of the network breaks its claims.
+part of network
+
+spec fn is_consistent(memory: [Device], flash: [Device], air: [Message]) -> Bool {
+  (every own in memory { fits(own, flash) })
+    and (every own in flash { fits(own, flash) })
+    and (every message in air { is_sound(message, flash) })
+}
+
+spec fn fits(own: Device, flash: [Device]) -> Bool {
+  opaque
+  may_be_saved(own, flash)
+    and (own.knowledge.owner != station
+      or every id, count in own.knowledge.orders { count == orders_about(flash, id) })
+}
+
+// This also allows for the station's memory between giving an order and saving it.
+spec fn may_be_saved(own: Device, flash: [Device]) -> Bool {
+  table = own.knowledge
+  table.orders.size == flash.size
+    and is_truthful(table, flash)
+    and leaves_nobody_behind(own, flash)
+    and (every author, count in table.holds[table.owner] {
+      count >= saved(flash, table.owner, author)
+    })
+    and if table.owner == station {
+      has_fair_orders(table, flash)
+    } else {
+      allows_for_returns(table, flash)
+    }
+}
+
+// Any device that the station is readmitting holds all that the station does.
+spec fn has_fair_orders(table: Knowledge, flash: [Device]) -> Bool {
+  every id, count in table.orders {
+    count >= orders_about(flash, id)
+      and (count == orders_about(flash, id)
+        or count % 2 == 1
+        or every author, held in table.holds[station] { held <= saved(flash, id, author) })
+  }
+}
+
+// The heart of the proof. A table that has missed a readmission doesn't wait for that device, but
+// it still waits for the station, and all its news of the station is from before the readmission.
+// The device held all of that before it was readmitted.
+spec fn allows_for_returns(table: Knowledge, flash: [Device]) -> Bool {
+  (every id, heard in table.orders { heard <= orders_about(flash, id) })
+    and every id, heard in table.orders {
+      every author, count in table.holds[station] {
+        if id != table.owner and counts_as_active(flash, id) and heard < orders_about(flash, id) {
+          count <= saved(flash, id, author)
+        }
+      }
+    }
+}
+
+spec fn is_saved_everywhere(flash: [Device], author: Int, count: Int) -> Bool {
+  every id in 0..flash.size {
+    if counts_as_active(flash, id) { count <= saved(flash, id, author) }
+  }
+}
+
+spec fn is_sound(message: Message, flash: [Device]) -> Bool {
+  opaque
+  table = message.knowledge
+  table.orders.size == flash.size
+    and is_truthful(table, flash)
+    and allows_for_returns(table, flash)
+    and (every author, count in table.holds[table.owner] {
+      count <= saved(flash, table.owner, author)
+    })
+    and match message.body {
+      :entries(runs) => every author, run in runs {
+        run.start <= saved(flash, message.to, author)
+          or is_saved_everywhere(flash, author, run.start)
+      }
+      :snapshot(whole) => every author, run in whole.log {
+        is_saved_everywhere(flash, author, run.start)
+      }
+    }
+}
+
+// What any save does to the fleet's flash.
+spec fn advances(flash: [Device], next: [Device]) -> Bool {
+  next.size == flash.size
+    and counts_as_active(flash, station)
+    and (every id in 0..flash.size { orders_about(flash, id) <= orders_about(next, id) })
+    and (every id in 0..flash.size {
+      every author in 0..flash.size { saved(flash, id, author) <= saved(next, id, author) }
+    })
+    and every id in 0..flash.size {
+      every author in 0..flash.size {
+        if counts_as_active(next, id) and orders_about(next, id) != orders_about(flash, id) {
+          saved(flash, station, author) <= saved(next, id, author)
+        }
+      }
+    }
+}
+
+proof fn stays_sound(message: Message, flash: [Device], next: [Device]) {
+  require advances(flash, next) and is_sound(message, flash)
+
+  claim is_sound(message, next)
+
+  spec table = message.knowledge
+  prove every author, count in table.holds[station] { count <= saved(flash, station, author) }
+  prove is_truthful(table, next)
+  prove allows_for_returns(table, next)
+  prove every author, run in message.body.runs() {
+    if is_saved_everywhere(flash, author, run.start) {
+      is_saved_everywhere(next, author, run.start)
+    }
+  } by {
+    prove run.start <= saved(flash, station, author)
+  }
+}
+
+// A save by one device leaves the others fitting.
+proof fn still_fits(own: Device, flash: [Device], next: [Device]) {
+  require advances(flash, next) and fits(own, flash)
+  require every author in 0..flash.size {
+    saved(next, own.knowledge.owner, author) == saved(flash, own.knowledge.owner, author)
+  }
+
+  require own.knowledge.owner != station
+    or every id in 0..flash.size { orders_about(next, id) == orders_about(flash, id) }
+
+  claim fits(own, next)
+
+  prove may_be_saved(own, flash)
+  prove is_truthful(own.knowledge, next)
+
+  if own.knowledge.owner != station {
+    prove every author, count in own.knowledge.holds[station] {
+      count <= saved(flash, station, author)
+    }
+
+    prove every author, run in own.journal.log { run.start <= saved(flash, station, author) }
+    prove allows_for_returns(own.knowledge, next)
+  }
+
+  prove leaves_nobody_behind(own, next)
+}
+
+proof fn after_save(memory: [Device], flash: [Device], air: [Message], id: DeviceId, own: Device) {
+  require is_fleet(flash)
+    and is_fleet(memory)
+    and memory.size == flash.size
+    and is_consistent(memory, flash, air)
+  require id < flash.size and own.knowledge.owner == id and may_be_saved(own, flash)
+
+  claim is_consistent(memory.with_item_at(id, own), flash.with_item_at(id, own), air)
+
+  spec next = flash.with_item_at(id, own)
+  prove every other in 0..flash.size {
+    every author in 0..flash.size {
+      saved(next, other, author)
+        == if other == id { own.knowledge.holds[id][author] } else { saved(flash, other, author) }
+    }
+  }
+
+  prove every other in 0..flash.size {
+    orders_about(next, other)
+      == if id == station { own.knowledge.orders[other] } else { orders_about(flash, other) }
+  }
+
+  prove advances(flash, next)
+  prove is_truthful(own.knowledge, next)
+  prove leaves_nobody_behind(own, next)
+  prove fits(own, next)
+  prove every other, unchanged in memory {
+    if other != id { fits(unchanged, next) }
+  } by {
+    still_fits(unchanged, flash, next)
+  }
+
+  prove every other, unchanged in flash {
+    if other != id { fits(unchanged, next) }
+  } by {
+    still_fits(unchanged, flash, next)
+  }
+
+  prove every message in air { is_sound(message, next) } by { stays_sound(message, flash, next) }
+}
+
+proof fn after_write(before: Device, after: Device, flash: [Device]) {
+  require fits(before, flash) and after.has_written_since(before)
+
+  claim fits(after, flash)
+}
+
+proof fn after_trim(before: Device, after: Device, flash: [Device]) {
+  require fits(before, flash)
+    and counts_as_active(flash, station)
+    and after.has_trimmed_since(before)
+
+  claim fits(after, flash)
+
+  prove may_be_saved(before, flash)
+  prove leaves_nobody_behind(after, flash)
+}
+
+proof fn after_send(own: Device, message: Message, flash: [Device]) {
+  require is_fleet(flash) and fits(own, flash) and message.is_from(own)
+  require own.knowledge.owner < flash.size and identical(own, flash[own.knowledge.owner])
+
+  claim is_sound(message, flash)
+
+  prove may_be_saved(own, flash)
+  prove every author, run in own.journal.log { is_saved_everywhere(flash, author, run.start) }
+}
+
+proof fn after_receive(before: Device, after: Device, message: Message, flash: [Device]) {
+  require fits(before, flash) and is_sound(message, flash) and after.has_received(message, before)
+
+  claim may_be_saved(after, flash)
+  claim if after.knowledge.owner != station { fits(after, flash) }
+
+  prove may_be_saved(before, flash)
+  prove is_truthful(after.knowledge, flash)
+  prove leaves_nobody_behind(after, flash)
+
+  if after.knowledge.owner == station {
+    prove has_fair_orders(after.knowledge, flash)
+  } else {
+    prove allows_for_returns(after.knowledge, flash)
+  }
+}
