@@ -1,0 +1,59 @@
+// The fleet's state as text. `names` has each device's name, by its number.
+import unicode
+import ./contact { Comeback, Outcome }
+import ./device { Device }
+import ./network { Network }
+import ./sites { DeviceId }
+
+pub fn entry_count(count: Int) -> Text { count.with_noun("entry", "entries") }
+
+// Whom a device is waiting for, and on how many entries, as in "ben 12, anna 3".
+pub fn blockers(own: Device, names: [Text]) -> Text {
+  waits = own.blockers().map(blocker => "{names[blocker.device]} {blocker.entries}")
+  if waits.is_empty() { "-" } else { waits.join(", ") }
+}
+
+pub fn status(fleet: Network, names: [Text]) -> Text {
+  var rows: List<List<Text>> = [["device", "standing", "log", "summary", "waiting for"]]
+  for id, own in fleet.memory {
+    standing = if fleet.is_active(id) { "active" } else { "retired" }
+    rows.push([
+      names[id],
+      standing,
+      "{own.journal.log_size()}",
+      "{own.journal.summary.size}",
+      blockers(own, names),
+    ])
+  }
+
+  unicode.format_table(rows, [:left, :left, :right, :right])
+}
+
+pub fn conditions(fleet: Network, id: DeviceId, names: [Text]) -> Text {
+  notes = fleet.memory[id].journal.conditions()
+  if notes.is_empty() { return "{names[id]} reports nothing\n" }
+
+  var rows = List<List<Text>>()
+  for site, note in notes {
+    rows.push([site.kind.name, site.name, note.condition, "{names[note.author]}, day {note.day}"])
+  }
+
+  "{names[id]} reports:\n{unicode.format_table(rows.sorted(), [])}"
+}
+
+pub fn outcome(contact: Outcome, names: [Text]) -> Text {
+  messages = contact.messages.with_noun("message", "messages")
+  ending = match contact.ending {
+    :finished => "in step after {messages}"
+    :broken => "broken after {messages}"
+    :crashed(id) => "{names[id]} crashed after {messages}"
+    :turned_away => "no sync with a retired device"
+  }
+
+  if contact.comeback is some(back) { "{ending}; {comeback(back, names)}" } else { ending }
+}
+
+pub fn comeback(back: Comeback, names: [Text]) -> Text {
+  standing = if back.is_readmitted { "rejoins from a snapshot" } else { "is still retired" }
+  "{names[back.device]} hands over {entry_count(back.handed_over)} and {standing}"
+}
