@@ -1,26 +1,23 @@
 // Scripts, which drive the simulated fleet with one step on each line. README.md lists the steps.
 import ./contact { Mishap }
 import ./device { Mistake }
-import ./knowledge { station }
-import ./network { Network }
+import ./simulation { Simulation, Step }
 import ./sites { DeviceId, Kind, Site }
 import ./view
 
 pub data BadLine { number: Int, problem: Text }
 type Problem { message: Text }
 
-type Run { names: List<Text>, fleet: Network, today: Int = 1 }
-
 // Returns all that the script prints.
 pub fn run(script: Str) -> Text {
-  var current: Run? = none, output = ""
+  var current: Simulation? = none, output = ""
   for index, line in script.lines() {
     words = line.words().list()
     if words.is_empty() or words[0].starts_with("#") { continue }
 
     {
       if edit current is some(started) {
-        output.add(started.step(words))
+        output.add(run_line(edit started, words))
       } else {
         current = start(words)
       }
@@ -37,11 +34,11 @@ pub fn run(script: Str) -> Text {
   output
 }
 
-fn start(words: [Str]) -> Run {
+fn start(words: [Str]) -> Simulation {
   ["rangers", _, ..] = words else fail Problem { message: "a script begins with: rangers NAME..." }
-  var names: List<Text> = ["station"]
+  var rangers = List<Text>()
   for name in words[1..] {
-    if names.has(name) {
+    if name == "station" or rangers.has(name) {
       fail Problem { message: "there's already a device called {name}" }
     }
 
@@ -49,45 +46,51 @@ fn start(words: [Str]) -> Run {
       fail Problem { message: "a name has a control character" }
     }
 
-    names.push(name)
+    rangers.push(name)
   }
 
-  Run { fleet: Network.new(names.size), names }
+  Simulation.new(rangers)
 }
 
-// Returns what the step prints.
-fn Run.step(edit self, words: [Str]) -> Text {
+// Returns what the line prints.
+fn run_line(edit world: Simulation, words: [Str]) -> Text {
   match words {
-    ["day", day] => @today = parse_count(day)
-    ["note", name, kind, place, _, ..] => {
-      id = @id_of(name)
-      @fleet.note(id, parse_site(kind, place), words[4..].join(" "), @today)
-      @fleet.trim(id)
+    ["status"] => "{view.status(world.fleet, world.names)}\n"
+    ["report", name] => "{view.conditions(world.fleet, id_of(name, world.names), world.names)}\n"
+    else => {
+      outcome = world.apply(parse_step(words, world.names)) else return ""
+      "{words[1]} meets {words[2]}: {view.outcome(outcome, world.names)}\n"
     }
-    ["delete", name, kind, place] => {
-      id = @id_of(name)
-      @fleet.delete(id, parse_site(kind, place))
-      @fleet.trim(id)
+  }
+}
+
+fn parse_step(words: [Str], names: [Text]) -> Step {
+  match words {
+    ["day", day] => :day(parse_count(day))
+    ["note", name, kind, place, _, ..] =>
+      :note(id_of(name, names), parse_site(kind, place), words[4..].join(" "))
+    ["delete", name, kind, place] => :delete(id_of(name, names), parse_site(kind, place))
+    ["retire", name] => :retire(id_of(name, names))
+    ["crash", name] => :crash(id_of(name, names))
+    ["meet", first, second, ..] => {
+      if first == second { fail Problem { message: "a device can't meet itself" } }
+      :meet(id_of(first, names), id_of(second, names), parse_mishap(words[3..]))
     }
-    ["retire", name] => {
-      @fleet.retire(@id_of(name))
-      @fleet.trim(station)
-    }
-    ["crash", name] => contact.restart(edit @fleet, @id_of(name))
-    ["meet", first, second] => return @meet(first, second, none)
-    ["meet", first, second, "break", after] =>
-      return @meet(first, second, :breaks(parse_count(after)))
-    ["meet", first, second, "crash", after] => {
-      message = parse_count(after)
-      if message == 0 { fail Problem { message: "messages are counted from 1" } }
-      return @meet(first, second, :crashes(message))
-    }
-    ["status"] => return "{view.status(@fleet, @names)}\n"
-    ["report", name] => return "{view.conditions(@fleet, @id_of(name), @names)}\n"
     else => fail Problem { message: usage(words[0]) }
   }
+}
 
-  ""
+fn parse_mishap(words: [Str]) -> Mishap? {
+  match words {
+    [] => none
+    ["break", after] => :breaks(parse_count(after))
+    ["crash", after] => {
+      message = parse_count(after)
+      if message == 0 { fail Problem { message: "messages are counted from 1" } }
+      :crashes(message)
+    }
+    else => fail Problem { message: usage("meet") }
+  }
 }
 
 table usage(step: Str) -> Str {
@@ -103,14 +106,8 @@ table usage(step: Str) -> Str {
   else      => "expected day, note, delete, meet, crash, retire, status or report"
 }
 
-fn Run.meet(edit self, first: Str, second: Str, mishap: Mishap?) -> Text {
-  if first == second { fail Problem { message: "a device can't meet itself" } }
-  outcome = contact.meet(edit @fleet, @id_of(first), @id_of(second), mishap)
-  "{first} meets {second}: {view.outcome(outcome, @names)}\n"
-}
-
-fn Run.id_of(self, name: Str) -> DeviceId {
-  @names.find(name) else fail Problem { message: "there's no device called {name}" }
+fn id_of(name: Str, names: [Text]) -> DeviceId {
+  names.find(name) else fail Problem { message: "there's no device called {name}" }
 }
 
 fn parse_site(kind: Str, name: Str) -> Site {

@@ -1,0 +1,48 @@
+// A named fleet, and the steps that drive it.
+import ./contact { Mishap, Outcome }
+import ./knowledge { station }
+import ./network { Network }
+import ./sites { DeviceId, Site }
+
+pub type Step =
+  | day(Size)
+  | note(DeviceId, Site, Text)
+  | delete(DeviceId, Site)
+  | retire(DeviceId)
+  | crash(DeviceId)
+  | meet(DeviceId, DeviceId, Mishap?)
+
+pub type Simulation {
+  pub readonly names: List<Text>,  // Each device's name, by its number.
+  pub readonly fleet: Network,
+  pub readonly today: Size = 1,
+}
+
+pub fn Simulation.new(rangers: [Text]) -> Simulation {
+  var names: List<Text> = ["station"]
+  names.extend(rangers)
+  Simulation { fleet: Network.new(names.size), names }
+}
+
+// Returns how the contact went, if the step is one. Each device trims as soon as it can.
+pub fn Simulation.apply(edit self, step: Step) -> Outcome? {
+  match step {
+    :day(day) => @today = day
+    :note(id, site, condition) => {
+      @fleet.note(id, site, condition, @today)
+      @fleet.trim(id)
+    }
+    :delete(id, site) => {
+      @fleet.delete(id, site)
+      @fleet.trim(id)
+    }
+    :retire(id) => {
+      @fleet.retire(id)
+      @fleet.trim(station)
+    }
+    :crash(id) => contact.restart(edit @fleet, id)
+    :meet(first, second, mishap) => return contact.meet(edit @fleet, first, second, mishap)
+  }
+
+  none
+}
