@@ -21,3 +21,14 @@ test "a bad script prints nothing but its first mistake" with scenarios {
       == CommandResult { exit_code: 2, stderr: "patrol: \"x\": no such file or folder\n" }
   })
 }
+
+test "a season tells the story of a lost device, and refuses a plan that makes no sense"
+    with scenarios {
+  with_tool(() => {
+    story = run_command("season").stdout
+    expect ["goes missing", "is retired", "is found", "rejoins"].all(news => story.contains(news))
+    for options in ["--rangers 0", "--breaks 101", "--rangers 2 --lost 3"] {
+      expect run_command("season {options}").exit_code == 2
+    }
+  })
+}
