@@ -16,7 +16,7 @@ fn complain(message: Str) -> u8 { io.report(2, "patrol: {system.unquoted_line(me
 fn main() -> u8 {
   command = cli.read<Command>("patrol") catch e { return cli.report(e) }
   output = match command {
-    :season(plan) => season.report(plan)
+    :season(plan) => if plan.script { season.as_script(plan) } else { season.report(plan) }
     :run(file) => {
       input = io.reader_or_stdin(file.path()).read_all() catch e { return complain("{e}") }
       text = input.utf8() else return complain("the script isn't UTF-8")

@@ -122,3 +122,23 @@ fn parse_count(word: Str) -> Size {
   number = word.parse_digits(10) else fail Problem { message: "{word} isn't a whole number" }
   Size.of(number) else fail Problem { message: "{word} is too large" }
 }
+
+// The line that `parse_step` reads as this step.
+pub fn line_for(step: Step, names: [Text]) -> Text {
+  match step {
+    :day(day) => "day {day}"
+    :note(id, site, condition) => "note {names[id]} {site.kind.name} {site.name} {condition}"
+    :delete(id, site) => "delete {names[id]} {site.kind.name} {site.name}"
+    :retire(id) => "retire {names[id]}"
+    :crash(id) => "crash {names[id]}"
+    :meet(first, second, mishap) => {
+      ending: Text = match mishap {
+        none => ""
+        some(:breaks(after)) => " break {after}"
+        some(:crashes(after)) => " crash {after}"
+      }
+
+      "meet {names[first]} {names[second]}{ending}"
+    }
+  }
+}

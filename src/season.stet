@@ -5,6 +5,7 @@ import random
 import unicode
 import ./contact { Mishap, Outcome }
 import ./knowledge { station }
+import ./script
 import ./simulation { Simulation, Step }
 import ./sites { DeviceId, Site }
 import ./view
@@ -21,6 +22,7 @@ pub data Plan {
   lost: Size = 1,            // how many handhelds go missing
   found_after: Count = 42,   // how many days each stays missing
   retire_after: Count = 21,  // how many days the warden waits before retiring it
+  script: Bool = false,      // print the season as a script, to edit or to replay with `run`
 } where lost <= rangers, "--lost is more than --rangers"
 
 Plan is cli.Cli
@@ -206,4 +208,18 @@ fn Season.row(self) -> List<Text> {
   )
   row.push(@news.join("; "))
   row
+}
+
+// Plays a whole season, and returns a script that takes the same steps.
+pub fn as_script(plan: Plan) -> Text {
+  var season = Season.new(plan)
+  var text = "rangers {season.world.names[1..].join(" ")}\n"
+  for day in 1..=plan.days {
+    season.patrol(day)
+    text.add("\n")
+    for line in season.news { text.add("# {line}\n") }
+    for step in season.steps { text.add("{script.line_for(step, season.world.names)}\n") }
+  }
+
+  text + "\nstatus\nreport station\n"
 }

@@ -67,3 +67,10 @@ test "the longest waits don't overflow" {
   expect report(Plan { days: 9, found_after: Int.max_value(), retire_after: Int.max_value() })
     .contains("goes missing")
 }
+
+test "a season's script replays to the same end" (seed: Int) {
+  plan = Plan { seed, days: 20, rangers: 3, lost: 2, crashes: 20, retire_after: 3, found_after: 8 }
+  world = played(plan).world
+  ending = "{view.status(world.fleet, world.names)}\n{view.conditions(world.fleet, station, world.names)}\n"
+  expect script.run(as_script(plan)).ends_with(ending)
+}

@@ -10,3 +10,10 @@ code=0
 printf 'rangers \377\n' | "$PROGRAM" run - > out 2> err || code=$?
 test "$code" = 2
 grep -qF "isn't UTF-8" err
+
+# Ten years, with a third of the fleet lost along the way, still end with every log empty.
+"$PROGRAM" season --rangers 12 --lost 4 --days 3650 > out
+test "$(tail -n 13 out | grep -cE ' active +0 +12  -$')" = 13
+
+"$PROGRAM" season --script | "$PROGRAM" run - > out
+grep -qF 'rejoins from a snapshot' out
