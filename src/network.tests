@@ -132,6 +132,7 @@ fn Trial.check(self) {
       expect conditions.get(site)?.condition == @model.standing(@model.memory[id], site)?.condition
     }
 
+    check_blockers(own)
     for other, counts in saved {
       if other == id { continue }
       for author, count in counts {
@@ -140,6 +141,21 @@ fn Trial.check(self) {
       }
     }
   }
+}
+
+// Counts one entry at a time whom the device is waiting for.
+fn check_blockers(own: Device) {
+  var waits = Map<DeviceId, Int>()
+  for author, run in own.journal.log {
+    for position in run.start..run.end() {
+      for other, row in own.knowledge.holds {
+        if own.knowledge.is_active(other) and position >= row[author] { waits.increment(other) }
+      }
+    }
+  }
+
+  expect Map.of(own.blockers(), blocker => (blocker.device, blocker.entries)) == waits
+  expect own.blockers().map(blocker => -blocker.entries).is_sorted()
 }
 
 // Everyone visits the station three times: to hand over, to catch up, and to hear that all have.
