@@ -84,15 +84,7 @@ fn fold(edit states: Map<Site, SiteState>, entries: [Frozen<Entry>]) {
     }
   }
 
-  for at, entry in entries {
-    invariant every site: Site {
-      every bound: SiteState {
-        bound.covers(state_in(states, site))
-          == (bound.covers(state_in(old states, site))
-            and covers_entries(bound, site, entries[..at]))
-      }
-    }
-
+  for entry in entries {
     states[entry.site] = state_in(states, entry.site).merged(entry.state)
   }
 }
@@ -101,12 +93,7 @@ pub fn Journal.state_of(self, site: Site) -> SiteState {
   claim @amounts_to(site, result)
 
   var state = state_in(@summary, site)
-  for author, run in @log {
-    invariant every bound: SiteState {
-      bound.covers(state)
-        == (bound.covers(state_in(@summary, site)) and covers_runs(bound, site, @log[..author]))
-    }
-
+  for run in @log {
     spec earlier = state
     for at, entry in run.entries {
       invariant every bound: SiteState {

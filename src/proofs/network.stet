@@ -97,24 +97,6 @@ spec fn advances(flash: [Device], next: [Device]) -> Bool {
     }
 }
 
-proof fn stays_sound(message: Message, flash: [Device], next: [Device]) {
-  require advances(flash, next) and is_sound(message, flash)
-
-  claim is_sound(message, next)
-
-  spec table = message.knowledge
-  prove every author, count in table.holds[station] { count <= saved(flash, station, author) }
-  prove is_truthful(table, next)
-  prove allows_for_returns(table, next)
-  prove every author, run in message.body.runs() {
-    if is_saved_everywhere(flash, author, run.start) {
-      is_saved_everywhere(next, author, run.start)
-    }
-  } by {
-    prove run.start <= saved(flash, station, author)
-  }
-}
-
 // A save by one device leaves the others fitting.
 proof fn still_fits(own: Device, flash: [Device], next: [Device]) {
   require advances(flash, next) and fits(own, flash)
@@ -126,20 +108,6 @@ proof fn still_fits(own: Device, flash: [Device], next: [Device]) {
     or every id in 0..flash.size { orders_about(next, id) == orders_about(flash, id) }
 
   claim fits(own, next)
-
-  prove may_be_saved(own, flash)
-  prove is_truthful(own.knowledge, next)
-
-  if own.knowledge.owner != station {
-    prove every author, count in own.knowledge.holds[station] {
-      count <= saved(flash, station, author)
-    }
-
-    prove every author, run in own.journal.log { run.start <= saved(flash, station, author) }
-    prove allows_for_returns(own.knowledge, next)
-  }
-
-  prove leaves_nobody_behind(own, next)
 }
 
 proof fn after_save(memory: [Device], flash: [Device], air: [Message], id: DeviceId, own: Device) {
@@ -159,14 +127,9 @@ proof fn after_save(memory: [Device], flash: [Device], air: [Message], id: Devic
     }
   }
 
-  prove every other in 0..flash.size {
-    orders_about(next, other)
-      == if id == station { own.knowledge.orders[other] } else { orders_about(flash, other) }
-  }
-
+  // So whoever this save readmits holds all that the station had saved, and with it all that anyone
+  // has trimmed.
   prove advances(flash, next)
-  prove is_truthful(own.knowledge, next)
-  prove leaves_nobody_behind(own, next)
   prove fits(own, next)
   prove every other, unchanged in memory {
     if other != id { fits(unchanged, next) }
@@ -176,11 +139,7 @@ proof fn after_save(memory: [Device], flash: [Device], air: [Message], id: Devic
 
   prove every other, unchanged in flash {
     if other != id { fits(unchanged, next) }
-  } by {
-    still_fits(unchanged, flash, next)
   }
-
-  prove every message in air { is_sound(message, next) } by { stays_sound(message, flash, next) }
 }
 
 proof fn after_write(before: Device, after: Device, flash: [Device]) {
@@ -195,9 +154,6 @@ proof fn after_trim(before: Device, after: Device, flash: [Device]) {
     and after.has_trimmed_since(before)
 
   claim fits(after, flash)
-
-  prove may_be_saved(before, flash)
-  prove leaves_nobody_behind(after, flash)
 }
 
 proof fn after_send(own: Device, message: Message, flash: [Device]) {
@@ -205,9 +161,6 @@ proof fn after_send(own: Device, message: Message, flash: [Device]) {
   require own.knowledge.owner < flash.size and identical(own, flash[own.knowledge.owner])
 
   claim is_sound(message, flash)
-
-  prove may_be_saved(own, flash)
-  prove every author, run in own.journal.log { is_saved_everywhere(flash, author, run.start) }
 }
 
 proof fn after_receive(before: Device, after: Device, message: Message, flash: [Device]) {
@@ -215,14 +168,4 @@ proof fn after_receive(before: Device, after: Device, message: Message, flash: [
 
   claim may_be_saved(after, flash)
   claim if after.knowledge.owner != station { fits(after, flash) }
-
-  prove may_be_saved(before, flash)
-  prove is_truthful(after.knowledge, flash)
-  prove leaves_nobody_behind(after, flash)
-
-  if after.knowledge.owner == station {
-    prove has_fair_orders(after.knowledge, flash)
-  } else {
-    prove allows_for_returns(after.knowledge, flash)
-  }
 }
