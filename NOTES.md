@@ -16,3 +16,19 @@
 5. Only the station's order retires a device, and it comes back only from a snapshot.
 6. No note is lost: once the active devices have all met, they report the same, and their logs are
    empty.
+
+## Other rules
+- The fleet is fixed from the start. The station can write notes too, and can't be retired.
+- A site is its kind and its name, exactly as spelled. A new note replaces the one that its writer
+  saw, and takes that note's day if the writer's clock is behind it.
+- Of two notes that crossed, the later day's stands. On the same day it's the one that follows more
+  notes since the site's last deletion, and then that of the device named later.
+- A ranger who has heard of all of a site's deletions can note it again, and so bring it back.
+- A device saves when it writes, gives an order or speaks. A crash loses what it has received since.
+- A ranger who knows that a device is retired won't sync with it. One who hasn't heard yet still
+  does, and the notes that pass that way count.
+- A retired device can go on writing notes, even partway through rejoining.
+- If the station gains entries between its snapshot and the device's answer, it sends a new snapshot
+  before it readmits the device.
+- In a season, a device goes missing in the first quarter, and writes notes for three more days. It's
+  retired only if it's still missing after `--retire-after` days.
