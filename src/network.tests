@@ -2,45 +2,25 @@
 // NOTES.md. The model never trims or merges: it keeps every entry, and who really holds it.
 import random
 import ./device { Mistake, Refusal }
+import ./ledger { Ledger }
 
 const places = [Site { kind: :waterhole, name: "okau" }, Site { kind: :fence, name: "north" }]
 
-type Written {
-  author: DeviceId,
-  site: Site,
-  seen: Set<Int>,    // The entries that its author held, as positions in the history.
-  condition: Text?,  // None for a deletion.
-  day: Int = 0,
-  revision: Int = 0,
-}
-
 type Model {
-  history: List<Written> = [],
+  ledger: Ledger = Ledger {},
   memory: List<Set<Int>>,
   flash: List<Set<Int>>,
   air: List<Set<Int>> = [],  // All that each message's sender held.
 }
 
-// Of the notes that were written knowing every deletion of the site, the latest stands.
-fn Model.standing(self, held: Set<Int>, site: Site) -> Written? {
-  about = held.filter(at => @history[at].site == site)
-  deletions = about.filter(at => @history[at].condition is none)
-  notes = about.map(at => @history[at]).filter(entry => entry.condition is not none)
-  informed = notes.filter(note => deletions.all(at => note.seen.has(at)))
-  informed.max_by(note => (note.day, note.revision, note.author))
-}
-
-fn Model.write(edit self, author: DeviceId, site: Site, take condition: Text?, today: Int) {
-  replaced = @standing(@memory[author], site)
-  day = max(today, replaced?.day else today)
-  revision = (replaced?.revision else -1) + 1
-  @history.push(Written { author, site, seen: @memory[author], condition, day, revision })
-  @memory[author].add(@history.size - 1)
+fn Model.write(edit self, author: DeviceId, site: Site, condition: Text?, today: Int) {
+  at = @ledger.write(author, @memory[author], site, condition, today)
+  @memory[author].add(at)
   @flash[author] = @memory[author]
 }
 
 fn Model.counts(self, held: Set<Int>) -> List<Int> {
-  List.filled_by(@memory.size, author => held.count(at => @history[at].author == author))
+  List.filled_by(@memory.size, author => held.count(at => @ledger.entries[at].author == author))
 }
 
 type Trial { network: Network, model: Model, readmissions: Int = 0 }
@@ -96,12 +76,12 @@ fn Trial.step(edit self, edit rng: random.Rng) {
   site = places[rng.below(places.size)]
   match rng.below(20) {
     0..=2 => {
-      condition = "note {@model.history.size}"
+      condition = "note {@model.ledger.entries.size}"
       today = rng.below(4)  // The clocks disagree, and often tie.
       @network.note(id, site, condition, today)
       @model.write(id, site, condition, today)
     }
-    3 => if @model.standing(@model.memory[id], site) is none {
+    3 => if @model.ledger.standing(@model.memory[id], site) is none {
       expect @network.delete(id, site) fails Mistake.nothing_to_delete
     } else {
       @network.delete(id, site)
@@ -129,7 +109,7 @@ fn Trial.check(self) {
     expect own.journal.held() == @model.counts(@model.memory[id])
     conditions = own.journal.conditions()
     for site in places {
-      expect conditions.get(site)?.condition == @model.standing(@model.memory[id], site)?.condition
+      expect conditions.get(site) == @model.ledger.standing(@model.memory[id], site)
     }
 
     check_blockers(own)
@@ -167,7 +147,7 @@ fn Trial.check_settles(edit self) {
   for id in 0..@model.memory.size {
     @network.trim(id)
     expect @network.is_active(id) and @network.memory[id].journal.log_size() == 0
-    expect @model.memory[id].size == @model.history.size
+    expect @model.memory[id].size == @model.ledger.entries.size
   }
 
   @check()

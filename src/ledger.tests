@@ -1,0 +1,39 @@
+// Every entry that was ever written, for the models in network.tests and script.tests. It's written
+// from the rules in NOTES.md, and never trims or merges. A device holds a set of its positions.
+import ./sites { DeviceId, Note, Site }
+
+pub data Written {
+  author: DeviceId,
+  site: Site,
+  seen: Set<Int>,  // The entries that its author held.
+  note: Note?,     // None for a deletion.
+}
+
+pub data Ledger { entries: List<Written> = [] }
+
+// Of the notes that were written knowing every deletion of the site, the latest stands.
+pub fn Ledger.standing(self, held: Set<Int>, site: Site) -> Note? {
+  about = held.filter(at => @entries[at].site == site)
+  deletions = about.filter(at => @entries[at].note is none)
+  informed = about.filter(at => deletions.all(deletion => @entries[at].seen.has(deletion)))
+  informed
+    .filter_map(at => @entries[at].note)
+    .max_by(note => (note.day, note.revision, note.author))
+}
+
+// Returns the new entry's position. With no condition, it's a deletion.
+pub fn Ledger.write(
+  edit self,
+  author: DeviceId,
+  seen: Set<Int>,
+  site: Site,
+  condition: Text?,
+  today: Int,
+) -> Int {
+  replaced = @standing(seen, site)
+  day = max(today, replaced?.day else today)
+  revision = (replaced?.revision else -1) + 1
+  note = condition.map(words => Note { day, revision, author, condition: words })
+  @entries.push(Written { author, site, seen, note })
+  @entries.size - 1
+}
