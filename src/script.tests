@@ -1,3 +1,6 @@
+import random
+import ./plain_fleet { PlainFleet }
+
 fn problem_with(steps: Str) -> Text {
   _ = run("rangers anna ben\n{steps}") catch bad { return bad.problem }
   "no problem"
@@ -18,6 +21,8 @@ expect problem_with("day 999999999999999999") == "999999999999999999 is too larg
 expect problem_with("note anna gate north open") == "expected waterhole or fence, not gate"
 expect problem_with("note anna fence north") == usage("note")
 expect problem_with("delete anna fence north") == "that device has no note on that site"
+expect problem_with("meet anna ben break") == usage("meet")
+expect run("rangers an\u{7}na") fails BadLine { problem: "a name has a control character", .. }
 expect problem_with("retire station") == "the station can't be retired"
 expect problem_with("retire ben\nretire ben") == "that device is already retired"
 
@@ -46,6 +51,24 @@ test "a crash loses a message until it has been answered, even if the answer nev
     """
 }
 
+test "a device that restarts has trimmed again what it trimmed before" {
+  steps = """
+    rangers anna ben
+    note anna fence north cut
+    meet anna station
+    retire ben
+    crash station
+    status
+    """
+  expect run(steps).contains("station  active      0        1  -")
+}
+
+test "a device that waits for nobody trims its own notes and deletions at once" {
+  noted = "rangers anna\nretire anna\nnote station fence north cut\n"
+  steps = noted + each("", "delete station fence north\n")
+  expect run(steps + "status").contains("station  active      0        1  -")
+}
+
 const vocabulary: List<Text> = [
   "rangers", "day", "note", "delete", "meet", "crash", "break", "retire", "status", "report",
   "station", "anna", "ben", "fence", "0", "1", "#",
@@ -54,4 +77,108 @@ const vocabulary: List<Text> = [
 test "any jumble of words is run or refused" (lines: List<List<u8>>) {
   steps = lines.map(line => line.map(word => vocabulary[word % vocabulary.size]).join(" "))
   _ = problem_with(steps.join("\n"))
+}
+
+const everyone: List<Text> = ["station", "anna", "ben", "selma", "johannes"]
+
+// Two of these differ only in their kind.
+const places = [
+  Site { kind: :waterhole, name: "okau" },
+  Site { kind: :fence, name: "okau" },
+  Site { kind: :fence, name: "north" },
+]
+
+// Takes the same steps by the lines of a script and in the model, and compares all that's printed.
+type Trial { world: Simulation, model: PlainFleet, devices: Size, comebacks: Int = 0 }
+
+fn Trial.new(devices: Size) -> Trial {
+  names = everyone[..devices]
+  Trial { world: Simulation.new(names[1..]), model: PlainFleet.new(names), devices }
+}
+
+fn Trial.run(edit self, line: Str) -> Text { run_line(edit @world, line.words().list()) }
+
+fn Trial.meet(edit self, a: Int, b: Int, breaks_after: Int?, crashes_after: Int?) {
+  var line = "meet {everyone[a]} {everyone[b]}"
+  if breaks_after is some(after) { line.add(" break {after}") }
+  if crashes_after is some(after) { line.add(" crash {after}") }
+  printed = @run(line)
+  expect printed == @model.meet(a, b, breaks_after, crashes_after)
+  if printed.contains("rejoins") { @comebacks += 1 }
+}
+
+fn Trial.step(edit self, edit rng: random.Rng) {
+  id = rng.below(@devices)
+  other = (id + 1 + rng.below(@devices - 1)) % @devices
+  site = places[rng.below(places.size)]
+  subject = "{everyone[id]} {site.kind.name} {site.name}"
+  match rng.below(16) {
+    0 => {
+      @model.today = rng.below(5)  // The day may go back.
+      expect @run("day {@model.today}") == ""
+    }
+    1..=3 => {
+      condition = "level {rng.below(100)}"
+      expect @run("note {subject} {condition}") == ""
+      @model.write(id, site, condition)
+    }
+    4 => if @model.has_note(id, site) {
+      expect @run("delete {subject}") == ""
+      @model.write(id, site, none)
+    } else {
+      expect @run("delete {subject}") fails Mistake.nothing_to_delete
+    }
+    5 => if id != 0 and @model.is_active(id) {
+      expect @run("retire {everyone[id]}") == ""
+      @model.give_order(id)
+    }
+    6 | 7 => {
+      expect @run("crash {everyone[id]}") == ""
+      @model.crash(id)
+    }
+    8 | 9 => @meet(id, other, rng.below(5), none)
+    10 | 11 => @meet(id, other, none, rng.between(1, 5))
+    else => @meet(id, other, none, none)
+  }
+}
+
+fn Trial.check(edit self) {
+  expect @run("status") == @model.status()
+  for id in 0..@devices { expect @run("report {everyone[id]}") == @model.report(id) }
+}
+
+// Everyone visits the station three times: to hand over, to catch up, and to hear that all have.
+fn Trial.check_settles(edit self) {
+  for _ in 0..3 {
+    for ranger in 1..@devices { @meet(ranger, 0, none, none) }
+  }
+
+  @check()
+  for id, own in @world.fleet.memory {
+    expect @world.fleet.is_active(id) and own.journal.log_size() == 0
+    expect own.journal.conditions() == @world.fleet.memory[0].journal.conditions()
+  }
+}
+
+// Returns how many times a device rejoined.
+fn run_trial(seed: Int, devices: Size, steps: Int) -> Int {
+  var rng = random.new(seed), trial = Trial.new(devices)
+  for _ in 0..steps {
+    trial.step(edit rng)
+    trial.check()
+  }
+
+  comebacks = trial.comebacks
+  trial.check_settles()
+  comebacks
+}
+
+type Devices = Int where 2 <= it <= 5
+
+test "any script prints what the model does, and then settles" (seed: Int, devices: Devices) {
+  _ = run_trial(seed, devices, 80)
+}
+
+test "so does a long one, in which devices rejoin many times" {
+  expect run_trial(each(0..3), 4, 500) >= 10
 }
