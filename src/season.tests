@@ -74,3 +74,85 @@ test "a season's script replays to the same end" (seed: Int) {
   ending = "{view.status(world.fleet, world.names)}\n{view.conditions(world.fleet, station, world.names)}\n"
   expect script.run(as_script(plan)).ends_with(ending)
 }
+
+// Every step of a season, with its day.
+fn steps_of(plan: Plan) -> List<(Int, Step)> {
+  var season = Season.new(plan), steps = List<(Int, Step)>()
+  for day in 1..=plan.days {
+    season.patrol(day)
+    for step in season.steps { steps.push((day, step)) }
+  }
+
+  steps
+}
+
+test "contacts break and crash as often as the plan says" {
+  (breaks, crashes) = each((0, 0), (100, 0), (0, 100), (100, 100), (60, 0), (0, 30), (50, 50))
+  var contacts = 0, broken = 0, crashed = 0, moments = Set<Int>()
+  for (_, step) in steps_of(Plan { days: 400, breaks, crashes }) {
+    :meet(_, _, mishap) = step else continue
+    contacts += 1
+    match mishap {
+      none => {}
+      some(:breaks(after)) => {
+        broken += 1
+        moments.add(after + 1)
+      }
+      some(:crashes(after)) => {
+        crashed += 1
+        moments.add(after)
+      }
+    }
+  }
+
+  // A contact that's to crash doesn't break as well.
+  expect is_about(crashed, crashes, contacts) and is_about(broken, breaks, contacts - crashed)
+  expect moments.is_empty() or moments.keys().sorted() == [1, 2, 3]
+}
+
+// Never and always are exact. Any other chance may be off by 5 points.
+fn is_about(count: Int, percent: Percent, total: Int) -> Bool {
+  margin = if percent is 0 | 100 { 0 } else { 5 }
+  (100 * count - percent * total).abs() <= margin * total
+}
+
+test "a device is retired on the very day, and only if it's still missing" {
+  retire_after = each(1, 5, 6, 7)
+  plan = Plan { seed: each(1..=3), days: 20, lost: 2, found_after: 6, retire_after }
+  lost_on = Season.new(plan).lost_on
+  var retired_on = Map<DeviceId, Int>()
+  for (day, step) in steps_of(plan) {
+    if step is :retire(id) { retired_on[id] = day }
+  }
+
+  expect lost_on.size == 2 and retired_on.size == if retire_after < 6 { 2 } else { 0 }
+  for id, day in retired_on { expect day == lost_on[id] + retire_after }
+}
+
+test "a missing device writes for three days, and meets nobody until it's found" {
+  // These are counted from the day of the loss, over enough seasons for every day to show.
+  var writing = Set<Int>(), meeting = Set<Int>(), losses = Set<Int>()
+  for seed in 0..40 {
+    plan = Plan { seed, days: 14, rangers: 3, lost: 2, found_after: 6 }
+    for id, lost_on in Season.new(plan).lost_on {
+      losses.add(lost_on)
+      for (day, step) in steps_of(plan) {
+        match step {
+          :note(author, _, _) | :delete(author, _) if author == id => writing.add(day - lost_on)
+          :meet(first, second, _) if id == first or id == second => meeting.add(day - lost_on)
+          else => {}
+        }
+      }
+    }
+  }
+
+  days = [-1, 0, 1, 2, 3, 4, 5, 6]
+  expect days.filter(day => writing.has(day)) == [-1, 0, 1, 2, 6]
+  expect days.filter(day => meeting.has(day)) == [-1, 6]
+  expect losses.keys().sorted() == [1, 2, 3, 4]
+}
+
+test "rangers delete sites too, and a large fleet has names for all" {
+  expect steps_of(Plan {}).any(((_, step)) => step is :delete(_, _))
+  expect Season.new(Plan { rangers: 10 }).world.names[8..] == ["tuhafeni", "ranger9", "ranger10"]
+}
