@@ -32,3 +32,23 @@ test "a season tells the story of a lost device, and refuses a plan that makes n
     }
   })
 }
+
+test "each of a season's options reaches its plan" with scenarios {
+  plan = Plan {
+    rangers: 4,
+    days: 16,
+    seed: 9,
+    breaks: 50,
+    crashes: 30,
+    lost: 2,
+    found_after: 7,
+    retire_after: 3,
+  }
+
+  options = "--rangers 4 --days 16 --seed 9 --breaks 50 --crashes 30 --lost 2 --found-after 7 --retire-after 3"
+  with_tool(() => {
+    expect run_command("season {options}") == CommandResult { stdout: season.report(plan) }
+    expect run_command("season --script {options}")
+      == CommandResult { stdout: season.as_script(plan) }
+  })
+}

@@ -69,6 +69,21 @@ test "a device that waits for nobody trims its own notes and deletions at once" 
   expect run(steps + "status").contains("station  active      0        1  -")
 }
 
+test "a step is written as the line that it was read from" {
+  line = each(
+    "day 3",
+    "note anna fence north cut through",
+    "delete ben waterhole okau",
+    "retire ben",
+    "crash anna",
+    "meet ben station",
+    "meet anna ben break 0",
+    "meet anna ben crash 2",
+  )
+
+  expect line_for(parse_step(line.words().list(), everyone), everyone) == line
+}
+
 const vocabulary: List<Text> = [
   "rangers", "day", "note", "delete", "meet", "crash", "break", "retire", "status", "report",
   "station", "anna", "ben", "fence", "0", "1", "#",

@@ -156,3 +156,94 @@ test "rangers delete sites too, and a large fleet has names for all" {
   expect steps_of(Plan {}).any(((_, step)) => step is :delete(_, _))
   expect Season.new(Plan { rangers: 10 }).world.names[8..] == ["tuhafeni", "ranger9", "ranger10"]
 }
+
+// What a script printed for some contacts, and for the `status` after them.
+data Replayed { contacts: List<Text>, status: List<Text> }
+
+// Runs a season's script with a `status` after each day, and once more after a gathering.
+fn replay(plan: Plan) -> List<Replayed> {
+  season = played(plan)
+  paragraphs = as_script(plan).split_text("\n\n").map(paragraph => "{paragraph}\n")
+  var steps = copy paragraphs[0]
+  for day in paragraphs[1..=plan.days] { steps.add("{day}status\n") }
+  visits = season.rangers_in_reach().map(id => "meet {season.world.names[id]} station\n")
+  steps.add("{visits.join("").repeat(3)}status\n")
+
+  var parts = List<Replayed>()
+  for printed in script.run(steps).trim().split_text("\n\n") {
+    lines: List<Text> = printed.lines().map(line => "{line}")
+    start = lines.size - (plan.rangers + 2)
+    parts.push(Replayed { contacts: lines[..start], status: lines[start..] })
+  }
+
+  parts
+}
+
+fn Replayed.comebacks(self) -> List<Text> {
+  remarks = @contacts.filter_map(line => line.cut_text("; ").1).map(remark => "{remark}")
+  remarks.filter(remark => not remark.ends_with(" 0 entries and is still retired"))
+}
+
+// The log sizes, and then the first of those whom the station is waiting for.
+fn Replayed.cells(self) -> List<Text> {
+  sizes = @status[1..].map(line => "{line.words().list()[2]}")
+  blockers = @status[1].words().list()[4..].join(" ")
+  sizes + ["{blockers.cut(',').0}"]
+}
+
+fn losses_on(day: Int, plan: Plan) -> List<Text> {
+  season = Season.new(plan)
+  var news = List<Text>()
+  for id, name in season.world.names {
+    days = day - (season.lost_on.get(id) else continue)
+    if days == 0 { news.push("{name} goes missing") }
+    if days == plan.retire_after and days < plan.found_after { news.push("{name} is retired") }
+    if days == plan.found_after { news.push("{name} is found") }
+  }
+
+  news
+}
+
+fn expected_report(plan: Plan) -> Text {
+  parts = replay(plan)
+  names = Season.new(plan).world.names
+  var rows: List<List<Text>> = [["day"] + names + ["station waits most for", "news"]]
+  for day in 1..=plan.days {
+    news = (losses_on(day, plan) + parts[day - 1].comebacks()).join("; ")
+    if news != "" or day % 7 == 0 or day == plan.days {
+      rows.push(["{day}"] + parts[day - 1].cells() + [news])
+    }
+  }
+
+  entries = as_script(plan).lines().count(line => line.cut(' ').0 is "note" | "delete")
+  contacts = parts[..plan.days].flat_map(part => part.contacts)
+  broken = contacts.count(line => line.contains("broken after"))
+  crashed = contacts.count(line => line.contains("crashed after"))
+  gathering = parts[plan.days]
+  """
+    Entries in each device's log
+    {unicode.format_table(rows, List.filled(names.size + 1, unicode.Align.right))}
+    Entries written: {entries}. Contacts: {contacts.size}, of which {broken} broke and {crashed} ended in a crash.
+
+    At the end of day {plan.days}
+    {parts[plan.days - 1].status.join("\n")}
+
+    Once every ranger within reach has caught up at the station
+    {(gathering.comebacks() + gathering.status).join("\n")}
+
+    """
+}
+
+test "a season's report shows what its script does, day by day" {
+  plan = Plan {
+    seed: each(1..=4),
+    days: each(10, 24),
+    lost: 3,
+    breaks: 60,
+    crashes: 15,
+    retire_after: 3,
+    found_after: 8,
+  }
+
+  expect report(plan) == expected_report(plan)
+}
