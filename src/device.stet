@@ -1,5 +1,6 @@
 // The rules that each device follows. They use no radio, clock or storage: whoever runs a device
 // has to save it before sending a message that it has made, as src/network.stet does.
+import ./history { History }
 import ./journal { Entry, Journal, Run }
 import ./knowledge { Knowledge, station }
 import ./sites { DeviceId, Site, SiteState }
@@ -27,6 +28,14 @@ pub fn Body.runs(self) -> [Run] {
   match self {
     :entries(runs) => runs
     :snapshot(whole) => whole.log
+  }
+}
+
+// Whether the body holds just what was written, as far as its runs go.
+pub spec fn Body.is_true_to(self, written: History) -> Bool {
+  match self {
+    :entries(runs) => written.has_runs(runs)
+    :snapshot(whole) => written.explains(whole)
   }
 }
 
@@ -100,6 +109,11 @@ pub fn Device.message_for(self, peer: DeviceId) -> Message? {
 
   claim if result is some(message) { message.to == peer and message.is_from(self) }
 
+  // The message has the entries themselves, and not just the right number of them.
+  claim every written: History {
+    if result is some(message) and written.explains(@journal) { message.body.is_true_to(written) }
+  }
+
   if not @talks_to(peer) { return none }
   body: Body = if @knowledge.is_active(peer) {
     :entries(@journal.runs_after(@knowledge.holds[peer]))
@@ -146,13 +160,25 @@ pub fn Device.receive(edit self, message: Message) {
     }
   }
 
+  // The device then holds the very entries that its counts stand for. So it loses nothing when it
+  // gives up its own summary for the one in a snapshot.
+  claim every written: History {
+    if written.explains(old @journal) and message.body.is_true_to(written) {
+      written.explains(@journal)
+    }
+  }
+
   if @refusal(message) is some(reason) { fail reason }
   match message.body {
-    :entries(runs) => @journal.add(runs)
+    :entries(runs) => {
+      @journal.add(runs)
+      proof history.after_add(old @journal, @journal, runs)
+    }
     :snapshot(whole) => {
       // Notes written since the handover are still in the old log, because the station lacks them.
       former = replace(edit @journal, whole)
       @journal.add(former.log)
+      proof history.after_add(whole, @journal, former.log)
     }
   }
 
@@ -198,9 +224,13 @@ pub fn Device.trim(edit self) {
   // Trimming never changes the conditions that the device reports.
   claim @journal.conditions() == (old @journal).conditions()
   claim @has_trimmed_since(old self)
+  claim every written: History {
+    if written.explains(old @journal) { written.explains(@journal) }
+  }
 
   counts = List.filled_by(@knowledge.devices(), author => @knowledge.held_by_all(author))
   @journal.trim(counts)
+  proof history.after_trim(old @journal, @journal)
 }
 
 // A device that isn't known to hold some of the entries in the log.

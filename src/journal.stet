@@ -19,6 +19,16 @@ pub fn Run.after(self, count: Size) -> Run {
   Run { start: @start + skipped, entries: copy @entries[skipped..] }
 }
 
+// Whether `tails` is what's left of `runs` when some entries are taken from the front of each.
+pub spec fn are_tails(tails: [Run], runs: [Run]) -> Bool {
+  tails.size == runs.size and every author, tail in tails { is_tail(tail, runs[author]) }
+}
+
+spec fn is_tail(tail: Run, run: Run) -> Bool {
+  run.start <= tail.start <= run.end()
+    and identical(tail.entries, run.entries[tail.start - run.start..])
+}
+
 pub type Journal {
   pub readonly summary: Map<Site, SiteState> = Map(),
   pub readonly log: List<Run>,  // One run for each author. What came before it is in the summary.
@@ -146,7 +156,7 @@ pub fn Journal.append(edit self, author: DeviceId, take entry: Entry) {
 pub fn Journal.runs_after(self, counts: [Size]) -> List<Run> {
   require counts.size == @log.size
 
-  claim result.size == @log.size
+  claim are_tails(result, @log)
   claim every author, run in @log {
     result[author].end() == run.end()
       and result[author].start == max(run.start, min(counts[author], run.end()))
@@ -160,23 +170,28 @@ pub fn Journal.connects_to(self, runs: [Run]) -> Bool {
   runs.size == @log.size and every author, run in runs { run.start <= @log[author].end() }
 }
 
+// Whether this is `before` with the entries of `runs` that it lacked.
+pub spec fn Journal.has_added(self, runs: [Run], before: Journal) -> Bool {
+  identical(@summary, before.summary)
+    and @log.size == before.log.size
+    and before.connects_to(runs)
+    and (every author, run in before.log {
+      @log[author].start == run.start and @log[author].end() == max(run.end(), runs[author].end())
+    })
+    and every author, run in before.log {
+      identical(
+        @log[author].entries,
+        run.entries
+          + runs[author].entries[min(run.end() - runs[author].start, runs[author].entries.size)..],
+      )
+    }
+}
+
 // Adds the entries that are new. One that's already held is skipped, even if it has left the log.
 pub fn Journal.add(edit self, runs: [Run]) {
   require @connects_to(runs)
 
-  claim identical(@summary, old @summary) and @log.size == old @log.size
-  claim every author, run in old @log {
-    @log[author].start == run.start and @log[author].end() == max(run.end(), runs[author].end())
-  }
-
-  claim every author, run in old @log {
-    identical(
-      @log[author].entries,
-      run.entries
-        + runs[author].entries[min(run.end() - runs[author].start, runs[author].entries.size)..],
-    )
-  }
-
+  claim @has_added(runs, old self)
   claim every site: Site {
     if (old self).must_stay_deleted(site, runs) { not @conditions().has(site) }
   }
@@ -204,13 +219,13 @@ pub fn Journal.trim(edit self, counts: [Size]) {
   }
 
   claim every site: Site { @conditions().get(site) == (old self).conditions().get(site) }
-  claim @log.size == old @log.size
+  claim are_tails(@log, old @log)
   claim every author, run in old @log {
     @log[author].start == max(run.start, counts[author]) and @log[author].end() == run.end()
   }
 
   for author, count in counts {
-    invariant @log.size == old @log.size
+    invariant are_tails(@log, old @log)
     invariant every other, run in old @log {
       @log[other].end() == run.end()
         and @log[other].start
@@ -238,6 +253,7 @@ fn Journal.trim_run(edit self, author: DeviceId, count: Size) {
 
   claim @log == (old @log).with_item_at(author, @log[author])
   claim @log[author].start == count and @log[author].end() == (old @log[author]).end()
+  claim is_tail(@log[author], old @log[author])
 
   edit run = @log[author]
   fold(edit @summary, run.entries[..count - run.start])

@@ -7,21 +7,8 @@ spec fn Journal.has_no_note(self, site: Site) -> Bool {
   }
 }
 
-spec fn is_extension(before: Journal, after: Journal, runs: [Run]) -> Bool {
-  identical(after.summary, before.summary)
-    and after.log.size == before.log.size
-    and before.connects_to(runs)
-    and every author, run in before.log {
-      identical(
-        after.log[author].entries,
-        run.entries
-          + runs[author].entries[min(run.end() - runs[author].start, runs[author].entries.size)..],
-      )
-    }
-}
-
 proof fn stays_deleted(before: Journal, after: Journal, runs: [Run], site: Site) {
-  require is_extension(before, after, runs) and before.must_stay_deleted(site, runs)
+  require after.has_added(runs, before) and before.must_stay_deleted(site, runs)
 
   claim after.has_no_note(site)
 
