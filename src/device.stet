@@ -67,12 +67,14 @@ pub fn Device.id(self) -> DeviceId { @knowledge.owner }
 
 pub fn Device.note(edit self, site: Site, condition: Str, today: Int) {
   claim @has_written_since(old self)
+  claim @journal.latest(@id()).is_note(site, @id(), condition)
 
   @write(site, @journal.state_of(site).noted(@id(), today, condition))
 }
 
 pub fn Device.delete(edit self, site: Site) {
   claim if fails { identical(self, old self) } else { @has_written_since(old self) }
+  claim if succeeds { @journal.latest(@id()).is_deletion(site) }
 
   state = @journal.state_of(site)
   if state.note is none { fail Mistake.nothing_to_delete }

@@ -7,6 +7,19 @@ part proofs/history
 
 pub spec data History { by_author: List<List<Frozen<Entry>>> }
 
+pub spec fn History.with_entry(self, author: DeviceId, entry: Frozen<Entry>) -> History {
+  if author >= @by_author.size { return self }
+  History { by_author: @by_author.with_item_at(author, @by_author[author] + [entry]) }
+}
+
+// Whether every entry of `earlier` is still here, in the same place.
+pub spec fn History.continues(self, earlier: History) -> Bool {
+  @by_author.size == earlier.by_author.size and every author, written in earlier.by_author {
+    written.size <= @by_author[author].size
+      and every position, entry in written { identical(entry, @by_author[author][position]) }
+  }
+}
+
 // Whether each run has the very entries that its author wrote at those positions.
 pub spec fn History.has_runs(self, runs: [Run]) -> Bool {
   runs.size == @by_author.size and every author, run in runs {

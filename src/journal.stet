@@ -8,6 +8,15 @@ part proofs/journal
 // A note or a deletion, as the state in which its author left the site.
 pub data Entry { site: Site, state: SiteState }
 
+pub spec fn Entry.is_note(self, site: Site, author: DeviceId, condition: Str) -> Bool {
+  @site == site
+    and @state.note is some(note)
+    and note.author == author
+    and note.condition == condition
+}
+
+pub spec fn Entry.is_deletion(self, site: Site) -> Bool { @site == site and @state.note is none }
+
 // Consecutive entries by one author, who wrote `start` others before them.
 pub data Run { start: Size = 0, entries: List<Frozen<Entry>> = [] }
 
@@ -146,6 +155,24 @@ pub fn Journal.conditions(self) -> Map<Site, Note> {
   }
 
   notes
+}
+
+// The last of `author`'s entries in the log.
+pub spec fn Journal.latest(self, author: DeviceId) -> Frozen<Entry> {
+  require author < @log.size and @log[author].entries.size > 0
+
+  @log[author].entries[@log[author].entries.size - 1]
+}
+
+// Whether this is `before` with one more entry by `author`.
+pub spec fn Journal.has_appended(self, author: DeviceId, before: Journal) -> Bool {
+  identical(@summary, before.summary)
+    and author < @log.size
+    and @log.size == before.log.size
+    and identical(@log, before.log.with_item_at(author, @log[author]))
+    and @log[author].start == before.log[author].start
+    and @log[author].entries.size > 0
+    and identical(@log[author].entries, before.log[author].entries + [@latest(author)])
 }
 
 pub fn Journal.append(edit self, author: DeviceId, take entry: Entry) {

@@ -2,6 +2,7 @@
 // these steps in any order, and so lose, delay or repeat a message, or crash a device, at any
 // point.
 import ./device { Device, Message, Refusal }
+import ./history { History }
 import ./knowledge { Knowledge, station }
 import ./sites { DeviceId, Site }
 
@@ -11,6 +12,7 @@ pub type Network {
   pub readonly memory: List<Device>,
   pub readonly flash: List<Device>,  // What each device restarts from. A save is all or nothing.
   pub readonly air: List<Message> = [],
+  pub readonly written: ProofOnly<History>,
 }
   claim is_fleet(@flash) and is_fleet(@memory) and @memory.size == @flash.size
 
@@ -28,6 +30,13 @@ pub type Network {
     }
   }
 
+  // Every journal and every message holds the very entries that its counts stand for.
+  claim is_true_to(@written, @memory, @flash, @air)
+
+  // Nothing that was written is ever changed or lost: at the least, its author has saved it.
+  claim every method { @written.continues(old @written) }
+  claim every id, entries in @written.by_author { saved(@flash, id, id) == entries.size }
+
   // This is what it takes to keep those true from one step to the next.
   claim is_consistent(@memory, @flash, @air)
 
@@ -35,6 +44,13 @@ spec fn is_fleet(devices: [Device]) -> Bool {
   devices.size > 0 and every id, own in devices {
     own.knowledge.owner == id and own.knowledge.orders.size == devices.size
   }
+}
+
+spec fn is_true_to(written: History, memory: [Device], flash: [Device], air: [Message]) -> Bool {
+  written.by_author.size == flash.size
+    and (every own in memory { written.explains(own.journal) })
+    and (every own in flash { written.explains(own.journal) })
+    and (every message in air { message.body.is_true_to(written) })
 }
 
 // How many of `author`'s entries a device would still hold after a crash.
@@ -77,7 +93,11 @@ pub fn Network.new(devices: Size) -> Network {
   require devices > 0
 
   fleet = List.filled_by(devices, id => Device.new(id, devices))
-  Network { memory: fleet, flash: fleet }
+  Network {
+    memory: fleet,
+    flash: fleet,
+    written: proof_only(History { by_author: fleet.map(_ => []) }),
+  }
 }
 
 // Whether a device is active by the station's orders, which the others may not have heard yet.
@@ -92,16 +112,31 @@ fn Network.save(edit self, id: DeviceId) {
 
 pub fn Network.crash(edit self, id: DeviceId) { @memory[id] = @flash[id] }
 
+// Whether the history has gained one entry, which is the latest that the device has saved.
+spec fn Network.has_recorded(self, id: DeviceId, before: Network) -> Bool {
+  id < @flash.size
+    and @flash[id].journal.log[id].entries.size > 0
+    and identical(@written, before.written.with_entry(id, @flash[id].journal.latest(id)))
+}
+
 pub fn Network.note(edit self, id: DeviceId, site: Site, condition: Str, today: Int) {
+  claim @has_recorded(id, old self) and @flash[id].journal.latest(id).is_note(site, id, condition)
+
   @memory[id].note(site, condition, today)
-  proof after_write(old @memory[id], @memory[id], @flash)
-  @save(id)
+  proof after_write(old self, id, @memory[id])
+  @flash[id] = @memory[id]
+  @written = proof_only(@written.with_entry(id, @flash[id].journal.latest(id)))
 }
 
 pub fn Network.delete(edit self, id: DeviceId, site: Site) {
+  claim if succeeds {
+    @has_recorded(id, old self) and @flash[id].journal.latest(id).is_deletion(site)
+  }
+
   @memory[id].delete(site)
-  proof after_write(old @memory[id], @memory[id], @flash)
-  @save(id)
+  proof after_write(old self, id, @memory[id])
+  @flash[id] = @memory[id]
+  @written = proof_only(@written.with_entry(id, @flash[id].journal.latest(id)))
 }
 
 pub fn Network.retire(edit self, lost: DeviceId) {

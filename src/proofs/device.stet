@@ -5,7 +5,7 @@ pub spec fn Device.has_written_since(self, before: Device) -> Bool {
   own = before.knowledge.owner
   @knowledge.owner == own
     and @knowledge.orders == before.knowledge.orders
-    and (every author, run in before.journal.log { @journal.log[author].start == run.start })
+    and @journal.has_appended(own, before.journal)
     and every id, row in before.knowledge.holds {
       every author, count in row {
         @knowledge.holds[id][author] == if id == own and author == own { count + 1 } else { count }

@@ -69,3 +69,50 @@ pub proof fn after_trim(before: Journal, after: Journal) {
     }
   }
 }
+
+// What others write later doesn't concern a journal or a message.
+pub proof fn still_explains(earlier: History, later: History) {
+  require later.continues(earlier)
+
+  claim every runs: List<Run> {
+    if earlier.has_runs(runs) { later.has_runs(runs) }
+  }
+
+  claim every journal: Journal {
+    if earlier.explains(journal) { later.explains(journal) }
+  } by {
+    prove later.has_runs(journal.log)
+    prove every site: Site {
+      every bound: SiteState {
+        later.is_covered(journal.log, site, bound) == earlier.is_covered(journal.log, site, bound)
+      }
+    }
+  }
+}
+
+pub proof fn after_append(history: History, before: Journal, after: Journal, author: DeviceId) {
+  require history.explains(before) and after.has_appended(author, before)
+  require before.log[author].end() == history.by_author[author].size
+
+  claim history.with_entry(author, after.latest(author)).explains(after)
+
+  spec entry = after.latest(author)
+  spec next = history.with_entry(author, entry)
+  prove next.has_runs(after.log)
+  prove every site: Site {
+    every bound: SiteState {
+      after.is_covered(site, bound)
+        == (before.is_covered(site, bound) and (entry.site != site or bound.covers(entry.state)))
+    }
+  }
+
+  prove identical(next.by_author[author][before.log[author].end()], entry)
+  prove next.continues(history)
+  prove every site: Site {
+    every bound: SiteState {
+      next.is_covered(after.log, site, bound)
+        == (history.is_covered(before.log, site, bound)
+          and (entry.site != site or bound.covers(entry.state)))
+    }
+  }
+}

@@ -142,10 +142,21 @@ proof fn after_save(memory: [Device], flash: [Device], air: [Message], id: Devic
   }
 }
 
-proof fn after_write(before: Device, after: Device, flash: [Device]) {
-  require fits(before, flash) and after.has_written_since(before)
+proof fn after_write(fleet: Network, id: DeviceId, own: Device) {
+  require id < fleet.memory.size and own.has_written_since(fleet.memory[id])
 
-  claim fits(after, flash)
+  spec memory = fleet.memory.with_item_at(id, own)
+  spec flash = fleet.flash.with_item_at(id, own)
+  spec written = fleet.written.with_entry(id, own.journal.latest(id))
+  claim is_consistent(memory, flash, fleet.air)
+  claim is_true_to(written, memory, flash, fleet.air) and written.continues(fleet.written)
+  claim every author, entries in written.by_author { saved(flash, author, author) == entries.size }
+
+  prove fits(fleet.memory[id], fleet.flash)
+  prove fits(own, fleet.flash)
+  after_save(fleet.memory, fleet.flash, fleet.air, id, own)
+  history.after_append(fleet.written, fleet.memory[id].journal, own.journal, id)
+  history.still_explains(fleet.written, written)
 }
 
 proof fn after_trim(before: Device, after: Device, flash: [Device]) {
