@@ -1,7 +1,7 @@
 // Every entry that the fleet has ever written. No device stores this, and it's never built. It lets
 // a claim say which entries a journal or a message holds, and not just how many.
 import ./journal { Entry, Journal, Run, covers_entries }
-import ./sites { DeviceId, Site, SiteState }
+import ./sites { DeviceId, Note, Site, SiteState }
 
 part proofs/history
 
@@ -45,6 +45,44 @@ pub spec fn History.explains(self, journal: Journal) -> Bool {
   @has_runs(journal.log) and every site: Site {
     every bound: SiteState {
       journal.is_covered(site, bound) == @is_covered(journal.log, site, bound)
+    }
+  }
+}
+
+// All the entries up to where these runs end, including those that were trimmed before them.
+pub spec fn History.up_to(self, runs: [Run]) -> [Frozen<Entry>] {
+  claim every site: Site {
+    every bound: SiteState {
+      covers_entries(bound, site, result) == @is_covered(runs, site, bound)
+    }
+  }
+
+  last = runs.last() else return []
+  author = runs.size - 1
+  if author >= @by_author.size { return @up_to(runs[..author]) }
+  written = @by_author[author]
+  @up_to(runs[..author]) + written[..min(last.end(), written.size)]
+}
+
+// Whether this entry is about `site`, and its writer had heard of all its deletions in `entries`.
+pub spec fn is_informed(entry: Frozen<Entry>, site: Site, entries: [Frozen<Entry>]) -> Bool {
+  entry.site == site and every other in entries {
+    if other.site == site { entry.state.knows_deletions_of(other.state) }
+  }
+}
+
+// Whether `shown` is what these entries leave standing on `site`. This is the rule in NOTES.md, and
+// says nothing of how a device merges or trims.
+pub spec fn is_standing(shown: Note?, site: Site, entries: [Frozen<Entry>]) -> Bool {
+  // Nothing is made up or revived: the note was written, by someone who knew of every deletion.
+  is_genuine = shown is none or any entry in entries {
+    is_informed(entry, site, entries) and entry.state.note == shown
+  }
+
+  // And no note is lost: every such note stands, unless a later one does.
+  is_genuine and every entry in entries {
+    if is_informed(entry, site, entries) and entry.state.note is some(note) {
+      shown is some(standing) and standing >= note
     }
   }
 }

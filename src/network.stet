@@ -89,6 +89,29 @@ spec fn leaves_nobody_behind(own: Device, flash: [Device]) -> Bool {
   }
 }
 
+// At every moment, a device reports just what all the entries that it holds leave standing. So no
+// deletion is undone, whoever made it and whether it came by a log, a handover or a snapshot.
+pub proof fn reports_what_stands(fleet: Network, id: DeviceId, site: Site) {
+  require id < fleet.memory.size
+
+  spec own = fleet.memory[id].journal
+  claim history.is_standing(own.conditions().get(site), site, fleet.written.up_to(own.log))
+
+  history.shows_what_stands(fleet.written, own, site)
+}
+
+// Two devices that hold as many of each author's entries report the same.
+pub proof fn report_the_same(fleet: Network, first: DeviceId, second: DeviceId, site: Site) {
+  require first < fleet.memory.size and second < fleet.memory.size
+  require fleet.memory[first].knowledge.holds[first] == fleet.memory[second].knowledge.holds[second]
+
+  spec ours = fleet.memory[first].journal
+  spec theirs = fleet.memory[second].journal
+  claim ours.conditions().get(site) == theirs.conditions().get(site)
+
+  history.shows_the_same(fleet.written, ours, theirs, site)
+}
+
 pub fn Network.new(devices: Size) -> Network {
   require devices > 0
 
@@ -152,6 +175,13 @@ pub fn Network.trim(edit self, id: DeviceId) {
 
 // Puts a message at the end of `air`, or returns false if `from` won't talk to `to`.
 pub fn Network.send(edit self, from: DeviceId, to: DeviceId) -> Bool {
+  // The message is for `to`, and accounts for all that its sender holds.
+  claim if result {
+    @air.size == old @air.size + 1
+      and @air[old @air.size].to == to
+      and @air[old @air.size].is_from(old @memory[from])
+  }
+
   // Others will trim on the strength of this message, so a crash mustn't be able to take it back.
   @save(from)
   message = @flash[from].message_for(to) else return false
@@ -165,6 +195,23 @@ pub fn Network.deliver(edit self, at: Size) -> Bool {
   // The station takes every handover, and no active device is sent a log that skips what it lacks.
   claim if old @air[at].to == station { succeeds }
   claim if (old self).is_active(old @air[at].to) { never fails Refusal.gap }
+
+  // The receiver keeps every entry that it held, and gains every one that the sender held.
+  claim if succeeds {
+    every author, run in old @memory[@air[at].to].journal.log {
+      @memory[@air[at].to].journal.log[author].end()
+        == max(run.end(), @air[at].body.runs()[author].end())
+    }
+  }
+
+  // No message retires a device, and the station readmits only a sender that knows it's retired.
+  claim every id in 0..@flash.size {
+    if counts_as_active(old @flash, id) {
+      counts_as_active(@flash, id)
+    } else if counts_as_active(@flash, id) {
+      id == @air[at].from() and @air[at].knowledge.orders[id] == orders_about(old @flash, id)
+    }
+  }
 
   to = @air[at].to
   @memory[to].receive(@air[at])

@@ -116,3 +116,96 @@ pub proof fn after_append(history: History, before: Journal, after: Journal, aut
     }
   }
 }
+
+// The greatest note on `site` whose writer had heard of all the deletions in `known`.
+spec fn best_note(entries: [Frozen<Entry>], site: Site, known: SiteState) -> Note? {
+  claim result is none or any entry in entries {
+    entry.site == site and entry.state.knows_deletions_of(known) and entry.state.note == result
+  }
+
+  claim every entry in entries {
+    if entry.site == site
+        and entry.state.knows_deletions_of(known)
+        and entry.state.note is some(note) {
+      result is some(best) and best >= note
+    }
+  }
+
+  last = entries.last() else return none
+  earlier = best_note(entries[..entries.size - 1], site, known)
+  if last.site != site or not last.state.knows_deletions_of(known) { return earlier }
+  note = last.state.note else return earlier
+  if earlier is some(best) and best >= note { earlier } else { note }
+}
+
+// Whether `state` is all that these entries say about `site`, and no more.
+spec fn is_merger(state: SiteState, site: Site, entries: [Frozen<Entry>]) -> Bool {
+  every bound: SiteState { bound.covers(state) == covers_entries(bound, site, entries) }
+}
+
+// A merger has no deletion and no note that didn't come from one of its entries.
+proof fn adds_nothing(state: SiteState, site: Site, entries: [Frozen<Entry>], known: SiteState) {
+  require is_merger(state, site, entries)
+  require every entry in entries {
+    if entry.site == site { known.knows_deletions_of(entry.state) }
+  }
+
+  spec bound = SiteState { deletions: known.deletions, note: best_note(entries, site, known) }
+  claim bound.covers(state)
+
+  prove covers_entries(bound, site, entries)
+}
+
+proof fn merger_stands(state: SiteState, site: Site, entries: [Frozen<Entry>]) {
+  require is_merger(state, site, entries)
+
+  claim is_standing(state.note, site, entries)
+
+  prove state.covers(state)
+  prove covers_entries(state, site, entries)
+
+  adds_nothing(state, site, entries, state)
+  prove every entry in entries {
+    if is_informed(entry, site, entries) { entry.state.knows_deletions_of(state) }
+  } by {
+    adds_nothing(state, site, entries, entry.state)
+  }
+
+  prove every entry in entries {
+    if entry.site == site and entry.state.knows_deletions_of(state) {
+      is_informed(entry, site, entries)
+    }
+  }
+
+  prove state.note == best_note(entries, site, state)
+}
+
+pub proof fn shows_what_stands(history: History, journal: Journal, site: Site) {
+  require history.explains(journal)
+
+  claim every state: SiteState {
+    if journal.amounts_to(site, state) { is_standing(state.note, site, history.up_to(journal.log)) }
+  } by {
+    merger_stands(state, site, history.up_to(journal.log))
+  }
+}
+
+pub proof fn shows_the_same(history: History, ours: Journal, theirs: Journal, site: Site) {
+  require history.explains(ours) and history.explains(theirs)
+  require every author, run in ours.log { run.end() == theirs.log[author].end() }
+
+  claim every first: SiteState {
+    every second: SiteState {
+      if ours.amounts_to(site, first) and theirs.amounts_to(site, second) {
+        first.note == second.note
+      }
+    }
+  } by {
+    prove every bound: SiteState {
+      history.is_covered(ours.log, site, bound) == history.is_covered(theirs.log, site, bound)
+    }
+
+    prove first.covers(first) and second.covers(second)
+    sites.same_note(first, second)
+  }
+}
