@@ -66,17 +66,23 @@ fn take_turns(edit fleet: Network, first: DeviceId, second: DeviceId, mishap: Mi
 
 // Returns whether the receiver owes an answer, or none if it refused the message.
 fn deliver_last(edit fleet: Network) -> Bool? {
+  proved require fleet.is_fresh(fleet.air.size - 1)
+
+  claim out_of_step never called
+
   last = fleet.air.size - 1
   owes_answer: Bool? = fleet.deliver(last) catch refusal {
     match refusal {
       :sender_retired => none
-      :old_snapshot | :gap => panic("a message that was just made can't be out of step")
+      :old_snapshot | :gap => out_of_step()
     }
   }
 
   fleet.drop(last)
   owes_answer
 }
+
+fn out_of_step() -> never { panic("a message that was just made can't be out of step") }
 
 // A crash may undo a trim, so a device trims as it starts.
 pub fn restart(edit fleet: Network, id: DeviceId) {

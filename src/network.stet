@@ -3,6 +3,7 @@
 // point.
 import ./device { Device, Message, Refusal }
 import ./history { History }
+import ./journal { Run }
 import ./knowledge { Knowledge, station }
 import ./sites { DeviceId, Site }
 
@@ -190,11 +191,19 @@ pub fn Network.send(edit self, from: DeviceId, to: DeviceId) -> Bool {
   true
 }
 
+// Whether this message's sender hasn't changed since it sent it.
+pub spec fn Network.is_fresh(self, at: Int) -> Bool {
+  0 <= at < @air.size
+    and @air[at].from() < @flash.size
+    and @air[at].is_from(@flash[@air[at].from()])
+}
+
 // Returns whether the receiver owes an answer. The message stays in the air until it's dropped.
 pub fn Network.deliver(edit self, at: Size) -> Bool {
-  // The station takes every handover, and no active device is sent a log that skips what it lacks.
+  // The station takes every handover, and no device is sent a log that skips what it lacks.
   claim if old @air[at].to == station { succeeds }
-  claim if (old self).is_active(old @air[at].to) { never fails Refusal.gap }
+  claim never fails Refusal.gap
+  claim if (old self).is_fresh(at) { never fails Refusal.old_snapshot }
 
   // The receiver keeps every entry that it held, and gains every one that the sender held.
   claim if succeeds {

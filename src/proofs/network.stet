@@ -20,6 +20,9 @@ spec fn may_be_saved(own: Device, flash: [Device]) -> Bool {
   table.orders.size == flash.size
     and is_truthful(table, flash)
     and leaves_nobody_behind(own, flash)
+    and (every id in 0..flash.size {
+      id == table.owner or can_serve(id, own.journal.log, table, flash)
+    })
     and (every author, count in table.holds[table.owner] {
       count >= saved(flash, table.owner, author)
     })
@@ -30,10 +33,18 @@ spec fn may_be_saved(own: Device, flash: [Device]) -> Bool {
     }
 }
 
+// A log has all that a device lacks, unless the log's owner knows of that device's latest
+// retirement.
+spec fn can_serve(id: Int, log: [Run], table: Knowledge, flash: [Device]) -> Bool {
+  heard = table.orders.get(id) else 0
+  (heard % 2 == 1 and heard >= orders_about(flash, id))
+    or every author, run in log { run.start <= saved(flash, id, author) }
+}
+
 // Any device that the station is readmitting holds all that the station does.
 spec fn has_fair_orders(table: Knowledge, flash: [Device]) -> Bool {
   every id, count in table.orders {
-    count >= orders_about(flash, id)
+    orders_about(flash, id) <= count <= orders_about(flash, id) + 1
       and (count == orders_about(flash, id)
         or count % 2 == 1
         or every author, held in table.holds[station] { held <= saved(flash, id, author) })
@@ -47,18 +58,15 @@ spec fn allows_for_returns(table: Knowledge, flash: [Device]) -> Bool {
   (every id, heard in table.orders { heard <= orders_about(flash, id) })
     and every id, heard in table.orders {
       every author, count in table.holds[station] {
-        if id != table.owner and counts_as_active(flash, id) and heard < orders_about(flash, id) {
+        if id != table.owner and has_missed_a_return(heard, orders_about(flash, id)) {
           count <= saved(flash, id, author)
         }
       }
     }
 }
 
-spec fn is_saved_everywhere(flash: [Device], author: Int, count: Int) -> Bool {
-  every id in 0..flash.size {
-    if counts_as_active(flash, id) { count <= saved(flash, id, author) }
-  }
-}
+// Whether one of the orders after the first `heard` was a readmission.
+spec fn has_missed_a_return(heard: Int, given: Int) -> Bool { heard < given - given % 2 }
 
 spec fn is_sound(message: Message, flash: [Device]) -> Bool {
   opaque
@@ -70,13 +78,8 @@ spec fn is_sound(message: Message, flash: [Device]) -> Bool {
       count <= saved(flash, table.owner, author)
     })
     and match message.body {
-      :entries(runs) => every author, run in runs {
-        run.start <= saved(flash, message.to, author)
-          or is_saved_everywhere(flash, author, run.start)
-      }
-      :snapshot(whole) => every author, run in whole.log {
-        is_saved_everywhere(flash, author, run.start)
-      }
+      :entries(runs) => every author, run in runs { run.start <= saved(flash, message.to, author) }
+      :snapshot(whole) => every id in 0..flash.size { can_serve(id, whole.log, table, flash) }
     }
 }
 
@@ -90,7 +93,7 @@ spec fn advances(flash: [Device], next: [Device]) -> Bool {
     })
     and every id in 0..flash.size {
       every author in 0..flash.size {
-        if counts_as_active(next, id) and orders_about(next, id) != orders_about(flash, id) {
+        if has_missed_a_return(orders_about(flash, id), orders_about(next, id)) {
           saved(flash, station, author) <= saved(next, id, author)
         }
       }
