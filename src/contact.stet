@@ -1,7 +1,10 @@
 // Two devices meet, and take turns to speak until one has nothing to add or something goes wrong.
-import ./knowledge { station }
+import ./device { Device, Message }
+import ./knowledge { Knowledge, station }
 import ./network { Network }
 import ./sites { DeviceId }
+
+part proofs/contact
 
 pub type Mishap =
   | breaks(after: Size)   // The link fails once this many messages have arrived.
@@ -19,7 +22,21 @@ pub data Outcome {
 pub data Comeback { device: DeviceId, handed_over: Int, is_readmitted: Bool }
 
 pub fn meet(edit fleet: Network, first: DeviceId, second: DeviceId, mishap: Mishap?) -> Outcome {
-  require first != second
+  require first != second and max(first, second) < fleet.memory.size
+
+  claim terminates
+  claim result.messages <= 4
+
+  // If nothing goes wrong, only a retirement stops a contact, and it never stops one at the
+  // station.
+  claim if mishap is none
+      and trust_each_other(old fleet.memory[first].knowledge, old fleet.memory[second].knowledge) {
+    result.ending is :finished
+  }
+
+  claim if result.ending is :finished {
+    agree(fleet.memory[first].knowledge, fleet.memory[second].knowledge)
+  }
 
   ranger = max(first, second)
   is_returning = min(first, second) == station and not fleet.is_active(ranger)
@@ -39,19 +56,68 @@ pub fn meet(edit fleet: Network, first: DeviceId, second: DeviceId, mishap: Mish
   outcome
 }
 
+// Whether one is the station, or else neither has heard that either is retired.
+spec fn trust_each_other(ours: Knowledge, theirs: Knowledge) -> Bool {
+  min(ours.owner, theirs.owner) == station
+    or (are_active(ours, ours.owner, theirs.owner) and are_active(theirs, ours.owner, theirs.owner))
+}
+
+// Whether two devices hold the same entries, have the same table, and count each other as active.
+spec fn agree(ours: Knowledge, theirs: Knowledge) -> Bool {
+  ours.holds[ours.owner] == theirs.holds[theirs.owner]
+    and ours.holds == theirs.holds
+    and ours.orders == theirs.orders
+    and are_active(ours, ours.owner, theirs.owner)
+}
+
+spec fn are_active(table: Knowledge, first: DeviceId, second: DeviceId) -> Bool {
+  max(first, second) < table.orders.size
+    and table.orders[first] % 2 == 0
+    and table.orders[second] % 2 == 0
+}
+
 fn take_turns(edit fleet: Network, first: DeviceId, second: DeviceId, mishap: Mishap?) -> Outcome {
+  require first != second and max(first, second) < fleet.memory.size
+
+  claim terminates
+  claim result.messages <= 4
+  claim if mishap is none
+      and trust_each_other(old fleet.memory[first].knowledge, old fleet.memory[second].knowledge) {
+    result.ending is :finished
+  }
+
+  claim if result.ending is :finished {
+    agree(fleet.memory[first].knowledge, fleet.memory[second].knowledge)
+  }
+
   var from = first, to = second, messages = 0
 
   // A device that has missed a readmission won't speak first, but it listens.
   if not fleet.memory[from].talks_to(to) { swap(edit from, edit to) }
   loop {
+    invariant fleet.memory.size == old fleet.memory.size
+    invariant (from == first and to == second) or (from == second and to == first)
+    invariant 0 <= messages <= 3
+    invariant has_progressed(fleet.memory[from].knowledge, fleet.memory[to].knowledge, messages)
+    invariant if trust_each_other(
+      old fleet.memory[first].knowledge,
+      old fleet.memory[second].knowledge,
+    ) {
+      trust_each_other(fleet.memory[from].knowledge, fleet.memory[to].knowledge)
+    }
+
+    decreases 4 - messages
+
     if not fleet.send(from, to) { return Outcome { ending: :turned_away, messages } }
     if mishap is some(:breaks(after)) and after == messages {
       fleet.drop(fleet.air.size - 1)
       return Outcome { ending: :broken, messages }
     }
 
+    spec listener = fleet.memory[to]
+    spec message = fleet.air[fleet.air.size - 1]
     owes_answer = deliver_last(edit fleet) else return Outcome { ending: :turned_away, messages }
+    proof after_turn(listener, fleet.memory[to], message, messages)
     messages += 1
     if mishap is some(:crashes(after)) and after == messages {
       restart(edit fleet, to)
@@ -68,7 +134,15 @@ fn take_turns(edit fleet: Network, first: DeviceId, second: DeviceId, mishap: Mi
 fn deliver_last(edit fleet: Network) -> Bool? {
   proved require fleet.is_fresh(fleet.air.size - 1)
 
+  spec message = (old fleet).air[(old fleet).air.size - 1]
   claim out_of_step never called
+  claim fleet.has_changed_only(message.to, old fleet)
+  claim if result is some(owes_answer) {
+    fleet.memory[message.to].has_received(message, (old fleet).memory[message.to])
+      and owes_answer == fleet.memory[message.to].owes_answer(message)
+  } else {
+    not trust_each_other(message.knowledge, (old fleet).memory[message.to].knowledge)
+  }
 
   last = fleet.air.size - 1
   owes_answer: Bool? = fleet.deliver(last) catch refusal {

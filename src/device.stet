@@ -20,7 +20,8 @@ pub type Message {
   claim ends_at(@body.runs(), @knowledge)
 
   // A device that the sender knows to be retired gets nothing but the station's snapshot.
-  claim if @body is :snapshot(_) { @knowledge.owner == station } else { @knowledge.is_active(@to) }
+  claim (@body is :snapshot(_)) == (@knowledge.orders[@to] % 2 == 1)
+  claim if @body is :snapshot(_) { @knowledge.owner == station }
 
 pub type Body = entries(List<Run>) | snapshot(Journal)
 

@@ -136,6 +136,13 @@ fn Network.save(edit self, id: DeviceId) {
 
 pub fn Network.crash(edit self, id: DeviceId) { @memory[id] = @flash[id] }
 
+// Whether no other device's memory differs from what it was `before`.
+pub spec fn Network.has_changed_only(self, id: DeviceId, before: Network) -> Bool {
+  id < @memory.size
+    and @memory.size == before.memory.size
+    and every other, own in @memory { other == id or identical(own, before.memory[other]) }
+}
+
 // Whether the history has gained one entry, which is the latest that the device has saved.
 spec fn Network.has_recorded(self, id: DeviceId, before: Network) -> Bool {
   id < @flash.size
@@ -170,17 +177,23 @@ pub fn Network.retire(edit self, lost: DeviceId) {
 }
 
 pub fn Network.trim(edit self, id: DeviceId) {
+  claim @has_changed_only(id, old self)
+    and identical(@memory[id].knowledge, old @memory[id].knowledge)
+
   @memory[id].trim()
   proof after_trim(old @memory[id], @memory[id], @flash)
 }
 
 // Puts a message at the end of `air`, or returns false if `from` won't talk to `to`.
 pub fn Network.send(edit self, from: DeviceId, to: DeviceId) -> Bool {
+  claim identical(@memory, old @memory) and result == @memory[from].talks_to(to)
+
   // The message is for `to`, and accounts for all that its sender holds.
   claim if result {
     @air.size == old @air.size + 1
       and @air[old @air.size].to == to
       and @air[old @air.size].is_from(old @memory[from])
+      and @is_fresh(old @air.size)
   }
 
   // Others will trim on the strength of this message, so a crash mustn't be able to take it back.
@@ -204,6 +217,12 @@ pub fn Network.deliver(edit self, at: Size) -> Bool {
   claim if old @air[at].to == station { succeeds }
   claim never fails Refusal.gap
   claim if (old self).is_fresh(at) { never fails Refusal.old_snapshot }
+
+  claim @has_changed_only(@air[at].to, old self) and identical(@air, old @air)
+  claim if succeeds {
+    @memory[@air[at].to].has_received(@air[at], old @memory[@air[at].to])
+      and result == @memory[@air[at].to].owes_answer(@air[at])
+  }
 
   // The receiver keeps every entry that it held, and gains every one that the sender held.
   claim if succeeds {

@@ -47,7 +47,11 @@ pub spec fn Device.has_received(self, message: Message, before: Device) -> Bool 
       }
     })
     and (every id, count in @knowledge.orders {
-      count == max(ours.orders[id], theirs.orders[id]) or @is_readmitting(id, message, before)
+      if @is_readmitting(id, message, before) {
+        count == theirs.orders[id] + 1
+      } else {
+        count == max(ours.orders[id], theirs.orders[id])
+      }
     })
     and every author, run in @journal.log {
       run.start
@@ -59,7 +63,7 @@ pub spec fn Device.has_received(self, message: Message, before: Device) -> Bool 
     }
 }
 
-// The station readmits a device only on its word that it has heard of its retirement, and only if
+// The station readmits a device just when it has its word that it has heard of its retirement, and
 // it holds all that the station does.
 pub spec fn Device.is_readmitting(self, id: Int, message: Message, before: Device) -> Bool {
   @knowledge.owner == station
@@ -68,6 +72,5 @@ pub spec fn Device.is_readmitting(self, id: Int, message: Message, before: Devic
     and id < before.knowledge.orders.size
     and message.knowledge.orders[id] % 2 == 1
     and message.knowledge.orders[id] >= before.knowledge.orders[id]
-    and @knowledge.orders[id] == message.knowledge.orders[id] + 1
     and @knowledge.holds[id] == @knowledge.holds[station]
 }
