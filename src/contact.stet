@@ -24,6 +24,8 @@ pub data Comeback { device: DeviceId, handed_over: Int, is_readmitted: Bool }
 pub fn meet(edit fleet: Network, first: DeviceId, second: DeviceId, mishap: Mishap?) -> Outcome {
   require first != second and max(first, second) < fleet.memory.size
 
+  // The exception is for a handover of more entries than an Int can count.
+  claim never panics except [prelude.Slice.sum]
   claim terminates
   claim result.messages <= 4
 
@@ -79,13 +81,12 @@ spec fn are_active(table: Knowledge, first: DeviceId, second: DeviceId) -> Bool 
 fn take_turns(edit fleet: Network, first: DeviceId, second: DeviceId, mishap: Mishap?) -> Outcome {
   require first != second and max(first, second) < fleet.memory.size
 
+  spec is_welcome =
+    trust_each_other(old fleet.memory[first].knowledge, old fleet.memory[second].knowledge)
+  claim never panics
   claim terminates
-  claim result.messages <= 4
-  claim if mishap is none
-      and trust_each_other(old fleet.memory[first].knowledge, old fleet.memory[second].knowledge) {
-    result.ending is :finished
-  }
-
+  claim result.messages <= 4 and fleet.memory.size == old fleet.memory.size
+  claim if mishap is none and is_welcome { result.ending is :finished }
   claim if result.ending is :finished {
     agree(fleet.memory[first].knowledge, fleet.memory[second].knowledge)
   }
@@ -99,10 +100,7 @@ fn take_turns(edit fleet: Network, first: DeviceId, second: DeviceId, mishap: Mi
     invariant (from == first and to == second) or (from == second and to == first)
     invariant 0 <= messages <= 3
     invariant has_progressed(fleet.memory[from].knowledge, fleet.memory[to].knowledge, messages)
-    invariant if trust_each_other(
-      old fleet.memory[first].knowledge,
-      old fleet.memory[second].knowledge,
-    ) {
+    invariant if is_welcome {
       trust_each_other(fleet.memory[from].knowledge, fleet.memory[to].knowledge)
     }
 
@@ -135,7 +133,7 @@ fn deliver_last(edit fleet: Network) -> Bool? {
   proved require fleet.is_fresh(fleet.air.size - 1)
 
   spec message = (old fleet).air[(old fleet).air.size - 1]
-  claim out_of_step never called
+  claim never panics
   claim fleet.has_changed_only(message.to, old fleet)
   claim if result is some(owes_answer) {
     fleet.memory[message.to].has_received(message, (old fleet).memory[message.to])
@@ -148,15 +146,13 @@ fn deliver_last(edit fleet: Network) -> Bool? {
   owes_answer: Bool? = fleet.deliver(last) catch refusal {
     match refusal {
       :sender_retired => none
-      :old_snapshot | :gap => out_of_step()
+      :old_snapshot | :gap => panic("a message that was just made can't be out of step")
     }
   }
 
   fleet.drop(last)
   owes_answer
 }
-
-fn out_of_step() -> never { panic("a message that was just made can't be out of step") }
 
 // A crash may undo a trim, so a device trims as it starts.
 pub fn restart(edit fleet: Network, id: DeviceId) {

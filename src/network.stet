@@ -177,6 +177,9 @@ pub fn Network.retire(edit self, lost: DeviceId) {
 }
 
 pub fn Network.trim(edit self, id: DeviceId) {
+  require id < @memory.size
+
+  claim never panics
   claim @has_changed_only(id, old self)
     and identical(@memory[id].knowledge, old @memory[id].knowledge)
 
@@ -186,6 +189,9 @@ pub fn Network.trim(edit self, id: DeviceId) {
 
 // Puts a message at the end of `air`, or returns false if `from` won't talk to `to`.
 pub fn Network.send(edit self, from: DeviceId, to: DeviceId) -> Bool {
+  require from != to and max(from, to) < @memory.size
+
+  claim never panics
   claim identical(@memory, old @memory) and result == @memory[from].talks_to(to)
 
   // The message is for `to`, and accounts for all that its sender holds.
@@ -213,6 +219,10 @@ pub spec fn Network.is_fresh(self, at: Int) -> Bool {
 
 // Returns whether the receiver owes an answer. The message stays in the air until it's dropped.
 pub fn Network.deliver(edit self, at: Size) -> Bool {
+  require at < @air.size
+
+  claim never panics
+
   // The station takes every handover, and no device is sent a log that skips what it lacks.
   claim if old @air[at].to == station { succeeds }
   claim never fails Refusal.gap
