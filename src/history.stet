@@ -3,7 +3,7 @@
 import ./journal { Entry, Journal, Run, covers_entries }
 import ./sites { DeviceId, Note, Site, SiteState }
 
-part proofs/history
+part proofs/deletions, proofs/history
 
 pub spec data History { by_author: List<List<Frozen<Entry>>> }
 
@@ -20,9 +20,10 @@ pub spec fn History.continues(self, earlier: History) -> Bool {
   }
 }
 
-// Whether each run has the very entries that its author wrote at those positions.
+// Whether each run has the very entries that its author wrote at those positions, and no entry up
+// to there speaks of a deletion that comes after.
 pub spec fn History.has_runs(self, runs: [Run]) -> Bool {
-  runs.size == @by_author.size and every author, run in runs {
+  runs.size == @by_author.size and @is_closed(runs) and every author, run in runs {
     run.end() <= @by_author[author].size and every position in run.start..run.end() {
       identical(run.entries[position - run.start], @by_author[author][position])
     }
@@ -51,6 +52,14 @@ pub spec fn History.explains(self, journal: Journal) -> Bool {
 
 // All the entries up to where these runs end, including those that were trimmed before them.
 pub spec fn History.up_to(self, runs: [Run]) -> [Frozen<Entry>] {
+  claim every entry in result {
+    any author, written in @by_author {
+      any position, other in written {
+        author < runs.size and position < runs[author].end() and identical(entry, other)
+      }
+    }
+  }
+
   claim every site: Site {
     every bound: SiteState {
       covers_entries(bound, site, result) == @is_covered(runs, site, bound)

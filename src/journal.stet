@@ -175,6 +175,13 @@ pub spec fn Journal.has_appended(self, author: DeviceId, before: Journal) -> Boo
     and identical(@log[author].entries, before.log[author].entries + [@latest(author)])
 }
 
+// Whether `author` wrote this entry knowing just what the journal says about its site.
+pub spec fn Journal.is_followed_by(self, entry: Frozen<Entry>, author: DeviceId) -> Bool {
+  any seen: SiteState {
+    @amounts_to(entry.site, seen) and entry.state.follows(seen, author)
+  }
+}
+
 pub fn Journal.append(edit self, author: DeviceId, take entry: Entry) {
   @log[author].entries.push(Frozen.of(entry))
 }

@@ -24,6 +24,19 @@ pub data SiteState {
 
 fn SiteState.deletions_by(self, device: DeviceId) -> Size { @deletions.get(device) else 0 }
 
+// The same, for claims, which may ask about any number.
+pub spec fn SiteState.tally(self, device: Int) -> Int {
+  if DeviceId.of(device) is some(id) { @deletions.get(id) else 0 } else { 0 }
+}
+
+// Whether `author` wrote this on seeing `seen`: it counts the same deletions, and itself if it's
+// one.
+pub spec fn SiteState.follows(self, seen: SiteState, author: DeviceId) -> Bool {
+  every device: DeviceId {
+    @tally(device) == seen.tally(device) + if device == author and @note is none { 1 } else { 0 }
+  }
+}
+
 pub fn SiteState.knows_deletions_of(self, other: SiteState) -> Bool {
   every device, count in other.deletions { @deletions_by(device) >= count }
 }

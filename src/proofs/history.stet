@@ -16,6 +16,7 @@ proof fn explains_added(history: History, before: Journal, after: Journal, runs:
 
   claim history.explains(after)
 
+  union_is_closed(history, before.log, runs, after.log)
   prove history.has_runs(after.log)
   prove every site: Site {
     every bound: SiteState {
@@ -48,6 +49,8 @@ pub proof fn after_cut(history: History, runs: [Run], tails: [Run]) {
   require history.has_runs(runs) and journal.are_tails(tails, runs)
 
   claim history.has_runs(tails)
+
+  union_is_closed(history, runs, runs, tails)
 }
 
 pub proof fn after_trim(before: Journal, after: Journal) {
@@ -76,11 +79,14 @@ pub proof fn still_explains(earlier: History, later: History) {
 
   claim every runs: List<Run> {
     if earlier.has_runs(runs) { later.has_runs(runs) }
+  } by {
+    still_closed(earlier, later, runs)
   }
 
   claim every journal: Journal {
     if earlier.explains(journal) { later.explains(journal) }
   } by {
+    still_closed(earlier, later, journal.log)
     prove later.has_runs(journal.log)
     prove every site: Site {
       every bound: SiteState {
@@ -93,11 +99,13 @@ pub proof fn still_explains(earlier: History, later: History) {
 pub proof fn after_append(history: History, before: Journal, after: Journal, author: DeviceId) {
   require history.explains(before) and after.has_appended(author, before)
   require before.log[author].end() == history.by_author[author].size
+  require before.is_followed_by(after.latest(author), author)
 
   claim history.with_entry(author, after.latest(author)).explains(after)
 
   spec entry = after.latest(author)
   spec next = history.with_entry(author, entry)
+  closed_after_append(history, before, after, author)
   prove next.has_runs(after.log)
   prove every site: Site {
     every bound: SiteState {

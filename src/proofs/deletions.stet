@@ -1,0 +1,181 @@
+// Why an entry's counts of deletions say just which deletions its writer held.
+part of history
+
+// Whether `deleter` had counted this many deletions of `site` before these runs end.
+spec fn History.vouches(self, runs: [Run], site: Site, deleter: DeviceId, count: Int) -> Bool {
+  count <= 0
+    or (deleter < min(runs.size, @by_author.size) and any position, entry in @by_author[deleter] {
+      position < runs[deleter].end() and entry.site == site and entry.state.tally(deleter) >= count
+    })
+}
+
+spec fn History.supports(self, runs: [Run], site: Site, state: SiteState) -> Bool {
+  every deleter: DeviceId { @vouches(runs, site, deleter, state.tally(deleter)) }
+}
+
+// News of a deletion never travels faster than the deletion.
+spec fn History.is_closed(self, runs: [Run]) -> Bool {
+  opaque
+  every author, written in @by_author {
+    every position, entry in written {
+      if author < runs.size and position < runs[author].end() {
+        @supports(runs, entry.site, entry.state)
+      }
+    }
+  }
+}
+
+// Each deletion has a higher count than all that its author wrote about that site before.
+pub spec fn History.numbers_deletions(self) -> Bool {
+  opaque
+  every author, written in @by_author {
+    every position, entry in written {
+      if entry.state.note is none { is_new_deletion(entry, author, written[..position]) }
+    }
+  }
+}
+
+spec fn is_new_deletion(deletion: Frozen<Entry>, author: Int, earlier: [Frozen<Entry>]) -> Bool {
+  deletion.state.tally(author) > 0 and every entry in earlier {
+    entry.site != deletion.site or entry.state.tally(author) < deletion.state.tally(author)
+  }
+}
+
+proof fn still_supports(
+  earlier: History,
+  later: History,
+  runs: [Run],
+  longer: [Run],
+  site: Site,
+  state: SiteState,
+) {
+  require later.continues(earlier) and earlier.supports(runs, site, state)
+  require longer.size == runs.size
+    and every author, run in runs { run.end() <= longer[author].end() }
+
+  claim later.supports(longer, site, state)
+}
+
+// Whoever holds, of each author's entries, the more of what two others hold.
+proof fn union_is_closed(history: History, first: [Run], second: [Run], both: [Run]) {
+  require history.is_closed(first) and history.is_closed(second)
+  require first.size == both.size and second.size == both.size
+  require every author, run in both { run.end() == max(first[author].end(), second[author].end()) }
+
+  claim history.is_closed(both)
+
+  prove history.continues(history)
+  prove every author, written in history.by_author {
+    every position, entry in written {
+      if author < both.size and position < both[author].end() {
+        history.supports(both, entry.site, entry.state)
+      }
+    }
+  } by {
+    if position < first[author].end() {
+      still_supports(history, history, first, both, entry.site, entry.state)
+    } else {
+      still_supports(history, history, second, both, entry.site, entry.state)
+    }
+  }
+}
+
+proof fn still_closed(earlier: History, later: History, runs: [Run]) {
+  require later.continues(earlier) and earlier.has_runs(runs)
+
+  claim later.is_closed(runs)
+
+  prove every author, written in later.by_author {
+    every position, entry in written {
+      if author < runs.size and position < runs[author].end() {
+        later.supports(runs, entry.site, entry.state)
+      }
+    }
+  } by {
+    prove identical(entry, earlier.by_author[author][position])
+    still_supports(earlier, later, runs, runs, entry.site, entry.state)
+  }
+}
+
+// Only proofs call this. It's ordinary code because a spec function can't edit a Map.
+fn with_tally(state: SiteState, deleter: DeviceId, count: Size) -> SiteState {
+  require state.deletions.has(deleter)
+
+  claim never panics
+  claim every device: DeviceId {
+    result.tally(device) == if device == deleter { count } else { state.tally(device) }
+  }
+
+  var deletions = copy state.deletions
+  if edit deletions.get(deleter) is some(tally) { tally = count }
+  SiteState { deletions }
+}
+
+// If no entry that a journal holds had so high a count, a lower one would cover them all.
+proof fn vouches_for_merger(
+  history: History,
+  journal: Journal,
+  site: Site,
+  state: SiteState,
+  deleter: DeviceId,
+) {
+  require history.explains(journal) and journal.amounts_to(site, state)
+
+  claim history.vouches(journal.log, site, deleter, state.tally(deleter))
+
+  if not history.vouches(journal.log, site, deleter, state.tally(deleter)) {
+    spec known = with_tally(state, deleter, state.tally(deleter) - 1)
+    spec entries = history.up_to(journal.log)
+    prove state.covers(state)
+    prove history.is_covered(journal.log, site, state)
+    prove every author, written in history.by_author {
+      every position, entry in written {
+        if position < journal.log[author].end() and entry.site == site {
+          known.knows_deletions_of(entry.state)
+        }
+      }
+    } by {
+      prove history.supports(journal.log, site, entry.state)
+      prove history.vouches(journal.log, site, deleter, entry.state.tally(deleter))
+      prove entry.state.tally(deleter) < state.tally(deleter)
+      prove state.knows_deletions_of(entry.state)
+    }
+
+    adds_nothing(state, site, entries, known)
+  }
+}
+
+proof fn closed_after_append(history: History, before: Journal, after: Journal, author: DeviceId) {
+  require history.explains(before) and after.has_appended(author, before)
+  require before.log[author].end() == history.by_author[author].size
+  require before.is_followed_by(after.latest(author), author)
+
+  spec latest = after.latest(author)
+  spec next = history.with_entry(author, latest)
+  claim next.is_closed(after.log)
+
+  prove next.continues(history)
+  prove identical(next.by_author[author][before.log[author].end()], latest)
+  prove every seen: SiteState {
+    if before.amounts_to(latest.site, seen) and latest.state.follows(seen, author) {
+      next.supports(after.log, latest.site, latest.state)
+    }
+  } by {
+    prove every deleter: DeviceId {
+      history.vouches(before.log, latest.site, deleter, seen.tally(deleter))
+    } by {
+      vouches_for_merger(history, before, latest.site, seen, deleter)
+    }
+
+    still_supports(history, next, before.log, after.log, latest.site, seen)
+  }
+
+  prove next.supports(after.log, latest.site, latest.state)
+  prove every id, written in history.by_author {
+    every position, entry in written {
+      if position < before.log[id].end() { next.supports(after.log, entry.site, entry.state) }
+    }
+  } by {
+    still_supports(history, next, before.log, after.log, entry.site, entry.state)
+  }
+}
