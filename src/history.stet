@@ -73,6 +73,25 @@ pub spec fn History.up_to(self, runs: [Run]) -> [Frozen<Entry>] {
   @up_to(runs[..author]) + written[..min(last.end(), written.size)]
 }
 
+// Whether `entry` has heard of each deletion of its site if the journal holds it, and only then.
+pub spec fn History.has_heard_what_is_held(self, entry: Frozen<Entry>, journal: Journal) -> Bool {
+  journal.log.size == @by_author.size and every author, written in @by_author {
+    every position, other in written {
+      if other.is_deletion(entry.site) {
+        entry.state.knows_deletions_of(other.state) == (position < journal.log[author].end())
+      }
+    }
+  }
+}
+
+pub spec fn History.has_not_heard_of(self, deletion: Frozen<Entry>) -> Bool {
+  every written in @by_author {
+    every entry in written {
+      if entry.site == deletion.site { not entry.state.knows_deletions_of(deletion.state) }
+    }
+  }
+}
+
 // Whether this entry is about `site`, and its writer had heard of all its deletions in `entries`.
 pub spec fn is_informed(entry: Frozen<Entry>, site: Site, entries: [Frozen<Entry>]) -> Bool {
   entry.site == site and every other in entries {

@@ -39,7 +39,7 @@ pub type Network {
   claim every id, entries in @written.by_author { saved(@flash, id, id) == entries.size }
 
   // This is what it takes to keep those true from one step to the next.
-  claim is_consistent(@memory, @flash, @air)
+  claim is_consistent(@memory, @flash, @air) and @written.numbers_deletions()
 
 spec fn is_fleet(devices: [Device]) -> Bool {
   devices.size > 0 and every id, own in devices {
@@ -143,11 +143,17 @@ pub spec fn Network.has_changed_only(self, id: DeviceId, before: Network) -> Boo
     and every other, own in @memory { other == id or identical(own, before.memory[other]) }
 }
 
-// Whether the history has gained one entry, which is the latest that the device has saved.
+// Whether the history has gained one entry, which is the latest that the device has saved. That
+// entry has heard of just those deletions that the device held.
 spec fn Network.has_recorded(self, id: DeviceId, before: Network) -> Bool {
   id < @flash.size
     and @flash[id].journal.log[id].entries.size > 0
     and identical(@written, before.written.with_entry(id, @flash[id].journal.latest(id)))
+    and id < before.memory.size
+    and before.written.has_heard_what_is_held(
+      @flash[id].journal.latest(id),
+      before.memory[id].journal,
+    )
 }
 
 pub fn Network.note(edit self, id: DeviceId, site: Site, condition: Str, today: Int) {
@@ -162,6 +168,11 @@ pub fn Network.note(edit self, id: DeviceId, site: Site, condition: Str, today: 
 pub fn Network.delete(edit self, id: DeviceId, site: Site) {
   claim if succeeds {
     @has_recorded(id, old self) and @flash[id].journal.latest(id).is_deletion(site)
+  }
+
+  // So a deletion cancels every note on its site that anyone has written so far.
+  claim if succeeds {
+    (old @written).has_not_heard_of(@flash[id].journal.latest(id))
   }
 
   @memory[id].delete(site)

@@ -179,3 +179,86 @@ proof fn closed_after_append(history: History, before: Journal, after: Journal, 
     still_supports(history, next, before.log, after.log, entry.site, entry.state)
   }
 }
+
+// A new entry counts at least every deletion that its writer holds.
+proof fn counts_what_is_held(
+  history: History,
+  before: Journal,
+  entry: Frozen<Entry>,
+  author: DeviceId,
+) {
+  require history.explains(before) and before.is_followed_by(entry, author)
+
+  claim every id, written in history.by_author {
+    every position, held in written {
+      if position < before.log[id].end() and held.site == entry.site {
+        entry.state.knows_deletions_of(held.state)
+          and (entry.state.note is not none or entry.state.tally(author) > held.state.tally(author))
+      }
+    }
+  }
+
+  prove every seen: SiteState {
+    if before.amounts_to(entry.site, seen) { history.is_covered(before.log, entry.site, seen) }
+  } by {
+    prove seen.covers(seen)
+  }
+}
+
+pub proof fn after_writing(history: History, before: Journal, after: Journal, author: DeviceId) {
+  require history.explains(before)
+    and history.numbers_deletions()
+    and after.has_appended(author, before)
+  require before.log[author].end() == history.by_author[author].size
+  require before.is_followed_by(after.latest(author), author)
+
+  spec latest = after.latest(author)
+  spec next = history.with_entry(author, latest)
+  claim next.numbers_deletions()
+  claim history.has_heard_what_is_held(latest, before)
+
+  counts_what_is_held(history, before, latest, author)
+  after_append(history, before, after, author)
+  prove identical(next.by_author[author][before.log[author].end()], latest)
+  prove next.supports(after.log, latest.site, latest.state)
+  prove if latest.state.note is none { is_new_deletion(latest, author, history.by_author[author]) }
+  prove every id, written in history.by_author {
+    every position, deletion in written {
+      if deletion.is_deletion(latest.site) and position >= before.log[id].end() {
+        not latest.state.knows_deletions_of(deletion.state)
+      }
+    }
+  } by {
+    prove id != author
+    prove is_new_deletion(deletion, id, written[..position])
+    prove next.vouches(after.log, latest.site, id, latest.state.tally(id))
+    prove history.vouches(before.log, latest.site, id, latest.state.tally(id))
+    prove latest.state.tally(id) < deletion.state.tally(id)
+  }
+}
+
+// Nothing that `other` holds has heard of a deletion that's only now being made.
+pub proof fn is_unheard_of(
+  history: History,
+  own: Journal,
+  deletion: Frozen<Entry>,
+  deleter: DeviceId,
+  other: Journal,
+) {
+  require history.explains(own) and history.explains(other) and deleter < own.log.size
+  require own.log[deleter].end() == history.by_author[deleter].size
+  require own.is_followed_by(deletion, deleter) and deletion.state.note is none
+
+  claim every author, written in history.by_author {
+    every position, entry in written {
+      if position < other.log[author].end() and entry.site == deletion.site {
+        not entry.state.knows_deletions_of(deletion.state)
+      }
+    }
+  } by {
+    counts_what_is_held(history, own, deletion, deleter)
+    prove history.supports(other.log, entry.site, entry.state)
+    prove history.vouches(other.log, entry.site, deleter, entry.state.tally(deleter))
+    prove entry.state.tally(deleter) < deletion.state.tally(deleter)
+  }
+}

@@ -154,11 +154,33 @@ proof fn after_write(fleet: Network, id: DeviceId, own: Device) {
   claim is_consistent(memory, flash, fleet.air)
   claim is_true_to(written, memory, flash, fleet.air) and written.continues(fleet.written)
   claim every author, entries in written.by_author { saved(flash, author, author) == entries.size }
+  claim written.numbers_deletions()
+  claim fleet.written.has_heard_what_is_held(own.journal.latest(id), fleet.memory[id].journal)
+  claim if own.journal.latest(id).state.note is none {
+    fleet.written.has_not_heard_of(own.journal.latest(id))
+  } by {
+    prove every author, entries in fleet.written.by_author {
+      every position, entry in entries {
+        if entry.site == own.journal.latest(id).site {
+          not entry.state.knows_deletions_of(own.journal.latest(id).state)
+        }
+      }
+    } by {
+      history.is_unheard_of(
+        fleet.written,
+        fleet.memory[id].journal,
+        own.journal.latest(id),
+        id,
+        fleet.flash[author].journal,
+      )
+    }
+  }
 
   prove fits(fleet.memory[id], fleet.flash)
   prove fits(own, fleet.flash)
   after_save(fleet.memory, fleet.flash, fleet.air, id, own)
   history.after_append(fleet.written, fleet.memory[id].journal, own.journal, id)
+  history.after_writing(fleet.written, fleet.memory[id].journal, own.journal, id)
   history.still_explains(fleet.written, written)
 }
 
