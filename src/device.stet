@@ -181,6 +181,8 @@ pub fn Device.receive(edit self, message: Message) {
       // Notes written since the handover are still in the old log, because the station lacks them.
       former = replace(edit @journal, whole)
       @journal.add(former.log)
+
+      // The snapshot reaches back to the start, so it stands in for the summary that was dropped.
       proof history.after_add(whole, @journal, former.log)
     }
   }

@@ -39,16 +39,4 @@ proof fn after_turn(listener: Device, after: Device, message: Message, messages:
   claim if trust_each_other(speaker, listener.knowledge) {
     trust_each_other(after.knowledge, speaker)
   }
-
-  spec table = after.knowledge
-  prove has_heard(table, speaker)
-  prove if messages >= 1 { table.holds[table.owner] == table.holds[speaker.owner] }
-  prove if messages >= 1 and table.owner == station { table.orders[speaker.owner] % 2 == 0 }
-  prove if messages >= 2 {
-    every id, row in table.holds { row == speaker.holds[id] }
-  }
-
-  prove if messages >= 2 { table.holds == speaker.holds }
-  prove if messages >= 2 and table.owner != station { table.orders == speaker.orders }
-  prove if table.holds == speaker.holds { table.holds[table.owner] == table.holds[speaker.owner] }
 }

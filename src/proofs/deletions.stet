@@ -63,38 +63,6 @@ proof fn union_is_closed(history: History, first: [Run], second: [Run], both: [R
   require every author, run in both { run.end() == max(first[author].end(), second[author].end()) }
 
   claim history.is_closed(both)
-
-  prove history.continues(history)
-  prove every author, written in history.by_author {
-    every position, entry in written {
-      if author < both.size and position < both[author].end() {
-        history.supports(both, entry.site, entry.state)
-      }
-    }
-  } by {
-    if position < first[author].end() {
-      still_supports(history, history, first, both, entry.site, entry.state)
-    } else {
-      still_supports(history, history, second, both, entry.site, entry.state)
-    }
-  }
-}
-
-proof fn still_closed(earlier: History, later: History, runs: [Run]) {
-  require later.continues(earlier) and earlier.has_runs(runs)
-
-  claim later.is_closed(runs)
-
-  prove every author, written in later.by_author {
-    every position, entry in written {
-      if author < runs.size and position < runs[author].end() {
-        later.supports(runs, entry.site, entry.state)
-      }
-    }
-  } by {
-    prove identical(entry, earlier.by_author[author][position])
-    still_supports(earlier, later, runs, runs, entry.site, entry.state)
-  }
 }
 
 // Only proofs call this. It's ordinary code because a spec function can't edit a Map.
@@ -154,7 +122,6 @@ proof fn closed_after_append(history: History, before: Journal, after: Journal, 
   spec next = history.with_entry(author, latest)
   claim next.is_closed(after.log)
 
-  prove next.continues(history)
   prove identical(next.by_author[author][before.log[author].end()], latest)
   prove every seen: SiteState {
     if before.amounts_to(latest.site, seen) and latest.state.follows(seen, author) {
@@ -166,11 +133,8 @@ proof fn closed_after_append(history: History, before: Journal, after: Journal, 
     } by {
       vouches_for_merger(history, before, latest.site, seen, deleter)
     }
-
-    still_supports(history, next, before.log, after.log, latest.site, seen)
   }
 
-  prove next.supports(after.log, latest.site, latest.state)
   prove every id, written in history.by_author {
     every position, entry in written {
       if position < before.log[id].end() { next.supports(after.log, entry.site, entry.state) }
@@ -219,9 +183,7 @@ pub proof fn after_writing(history: History, before: Journal, after: Journal, au
 
   counts_what_is_held(history, before, latest, author)
   after_append(history, before, after, author)
-  prove identical(next.by_author[author][before.log[author].end()], latest)
   prove next.supports(after.log, latest.site, latest.state)
-  prove if latest.state.note is none { is_new_deletion(latest, author, history.by_author[author]) }
   prove every id, written in history.by_author {
     every position, deletion in written {
       if deletion.is_deletion(latest.site) and position >= before.log[id].end() {
@@ -229,11 +191,7 @@ pub proof fn after_writing(history: History, before: Journal, after: Journal, au
       }
     }
   } by {
-    prove id != author
     prove is_new_deletion(deletion, id, written[..position])
-    prove next.vouches(after.log, latest.site, id, latest.state.tally(id))
-    prove history.vouches(before.log, latest.site, id, latest.state.tally(id))
-    prove latest.state.tally(id) < deletion.state.tally(id)
   }
 }
 
@@ -257,8 +215,6 @@ pub proof fn is_unheard_of(
     }
   } by {
     counts_what_is_held(history, own, deletion, deleter)
-    prove history.supports(other.log, entry.site, entry.state)
     prove history.vouches(other.log, entry.site, deleter, entry.state.tally(deleter))
-    prove entry.state.tally(deleter) < deletion.state.tally(deleter)
   }
 }

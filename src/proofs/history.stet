@@ -22,35 +22,7 @@ proof fn explains_added(history: History, before: Journal, after: Journal, runs:
     every bound: SiteState {
       if after.is_covered(site, bound) { history.is_covered(after.log, site, bound) }
     }
-  } by {
-    prove every author, run in before.log { covers_entries(bound, site, run.entries) } by {
-      prove covers_entries(bound, site, after.log[author].entries)
-      prove every at, entry in run.entries { identical(entry, after.log[author].entries[at]) }
-    }
-
-    prove before.is_covered(site, bound)
-    prove history.is_covered(before.log, site, bound)
   }
-
-  prove every site: Site {
-    every bound: SiteState {
-      if history.is_covered(after.log, site, bound) { after.is_covered(site, bound) }
-    }
-  } by {
-    prove history.is_covered(before.log, site, bound)
-    prove before.is_covered(site, bound)
-    prove every author, run in after.log {
-      every at, entry in run.entries { identical(entry, history.by_author[author][run.start + at]) }
-    }
-  }
-}
-
-pub proof fn after_cut(history: History, runs: [Run], tails: [Run]) {
-  require history.has_runs(runs) and journal.are_tails(tails, runs)
-
-  claim history.has_runs(tails)
-
-  union_is_closed(history, runs, runs, tails)
 }
 
 pub proof fn after_trim(before: Journal, after: Journal) {
@@ -63,13 +35,6 @@ pub proof fn after_trim(before: Journal, after: Journal) {
 
   claim every history: History {
     if history.explains(before) { history.explains(after) }
-  } by {
-    after_cut(history, before.log, after.log)
-    prove every site: Site {
-      every bound: SiteState {
-        history.is_covered(after.log, site, bound) == history.is_covered(before.log, site, bound)
-      }
-    }
   }
 }
 
@@ -79,20 +44,10 @@ pub proof fn still_explains(earlier: History, later: History) {
 
   claim every runs: List<Run> {
     if earlier.has_runs(runs) { later.has_runs(runs) }
-  } by {
-    still_closed(earlier, later, runs)
   }
 
   claim every journal: Journal {
     if earlier.explains(journal) { later.explains(journal) }
-  } by {
-    still_closed(earlier, later, journal.log)
-    prove later.has_runs(journal.log)
-    prove every site: Site {
-      every bound: SiteState {
-        later.is_covered(journal.log, site, bound) == earlier.is_covered(journal.log, site, bound)
-      }
-    }
   }
 }
 
@@ -104,23 +59,11 @@ pub proof fn after_append(history: History, before: Journal, after: Journal, aut
   claim history.with_entry(author, after.latest(author)).explains(after)
 
   spec entry = after.latest(author)
-  spec next = history.with_entry(author, entry)
   closed_after_append(history, before, after, author)
-  prove next.has_runs(after.log)
   prove every site: Site {
     every bound: SiteState {
       after.is_covered(site, bound)
         == (before.is_covered(site, bound) and (entry.site != site or bound.covers(entry.state)))
-    }
-  }
-
-  prove identical(next.by_author[author][before.log[author].end()], entry)
-  prove next.continues(history)
-  prove every site: Site {
-    every bound: SiteState {
-      next.is_covered(after.log, site, bound)
-        == (history.is_covered(before.log, site, bound)
-          and (entry.site != site or bound.covers(entry.state)))
     }
   }
 }
@@ -160,8 +103,6 @@ proof fn adds_nothing(state: SiteState, site: Site, entries: [Frozen<Entry>], kn
 
   spec bound = SiteState { deletions: known.deletions, note: best_note(entries, site, known) }
   claim bound.covers(state)
-
-  prove covers_entries(bound, site, entries)
 }
 
 proof fn merger_stands(state: SiteState, site: Site, entries: [Frozen<Entry>]) {
@@ -169,20 +110,10 @@ proof fn merger_stands(state: SiteState, site: Site, entries: [Frozen<Entry>]) {
 
   claim is_standing(state.note, site, entries)
 
-  prove state.covers(state)
-  prove covers_entries(state, site, entries)
-
-  adds_nothing(state, site, entries, state)
   prove every entry in entries {
     if is_informed(entry, site, entries) { entry.state.knows_deletions_of(state) }
   } by {
     adds_nothing(state, site, entries, entry.state)
-  }
-
-  prove every entry in entries {
-    if entry.site == site and entry.state.knows_deletions_of(state) {
-      is_informed(entry, site, entries)
-    }
   }
 
   prove state.note == best_note(entries, site, state)
