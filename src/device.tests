@@ -120,6 +120,24 @@ test "a returning device hands over its notes, and revives nothing" {
   expect fleet.log_sizes() == [0, 0, 0]
 }
 
+test "a deletion made while lost cancels the note that the station still has" {
+  var fleet = Fleet {}
+  fleet.devices[anna].note(okau, "low", 1)
+  fleet.meet(anna, ben)
+  fleet.devices[station].retire(ben)
+  fleet.meet(anna, station)
+  fleet.devices[ben].delete(okau)
+  if each(true, false) { fleet.devices[station].note(okau, "dry", 9) }
+
+  // The snapshot may come before the handover, with the old note in its summary.
+  _ = if each(true, false) { fleet.tell(station, ben) } else { fleet.tell(ben, station) }
+  expect fleet.conditions(okau)[ben] == "-"
+
+  fleet.meet(station, ben)
+  fleet.meet(station, anna)
+  expect fleet.conditions(okau) == ["-", "-", "-"]
+}
+
 test "a device that lacks nothing still has to install a snapshot" {
   var fleet = Fleet {}
   fleet.devices[station].retire(ben)
