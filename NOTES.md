@@ -24,11 +24,16 @@
 - Of two notes that crossed, the later day's stands. On the same day it's the one that follows more
   notes since the site's last deletion, and then that of the device named later.
 - A ranger who has heard of all of a site's deletions can note it again, and so bring it back.
-- A device saves when it writes, gives an order or speaks. A crash loses what it has received since.
+- A device saves when it writes or gives an order, and on its turn to speak, even if it then won't.
+  A crash loses what it has received since.
 - A ranger who knows that a device is retired won't sync with it. One who hasn't heard yet still
   does, and the notes that pass that way count.
+- A device that knows it's retired won't speak to a ranger, but takes in what that ranger sends.
 - A retired device can go on writing notes, even partway through rejoining.
 - If the station gains entries between its snapshot and the device's answer, it sends a new snapshot
   before it readmits the device.
 - In a season, a device goes missing in the first quarter, and writes notes for three more days. It's
   retired only if it's still missing after `--retire-after` days.
+- `--breaks` applies to the contacts that `--crashes` spares. Either mishap is set for one of the
+  first three messages, so a contact that ends sooner escapes it.
+- Devices that hold up as many entries are listed in the order they were named, the station first.

@@ -46,32 +46,62 @@ a second, and a season of 200 takes 15 seconds and 200 MB. Memory grows with the
 
 ## What's proved
 
-These hold however messages are lost, delayed, repeated or reordered, and whenever devices crash:
+These hold however messages are lost, delayed, repeated or reordered, and whenever devices crash.
 
+**Trimming**
 - Trimming removes exactly the entries that every active device is known to hold, by the trimmer's
   own table.
 - Whatever has left a log has been saved by every other active device, even one whose readmission
   the trimmer hasn't heard of. No table credits another device with an entry that it hasn't saved.
 - Trimming never changes the conditions that a device reports.
-- The station never refuses a handover, and then holds all that the sender held.
-- Taking a handover or a snapshot, like any other message, brings a deleted site back only if it
-  includes a note whose writer had heard of all the site's deletions that were known there.
+
+**Notes and deletions**
+- A note or a deletion is saved by its writer at once, and is never changed or lost there. Every log
+  and message holds the very entries that were written, and a device's log and summary together say
+  just what they would if nothing had been trimmed.
+- A device that takes a message keeps all that it held, and gains all that the sender held. That
+  goes for a handover too, and for a device that gives up its own summary for a snapshot's.
+- For each site, a device reports one of the notes that it holds: the latest of those whose writers
+  held every deletion of that site that it holds. If there's no such note, it reports nothing. So
+  neither a handover nor a snapshot revives a deleted site, whichever side made the deletion.
+- Two devices that hold the same entries report the same.
+
+**Retiring and rejoining**
 - No message retires a device. The station readmits one only after that device has heard of its
   retirement, which it can hear only from a snapshot.
+- The station never refuses a handover.
 
-The proofs measure what a device holds, and which deletions it has heard of, by a count for each
-author. They assume that a save and a message are each all or nothing, and that no device lies.
+**Contacts**
+- A contact ends within four messages. It never panics, unless it hands over more entries than a
+  64-bit number can count.
+- One that finishes leaves both devices active by their tables, with the same entries and the same
+  table.
+- With no break or crash, it always finishes if it's with the station, or if neither ranger has
+  heard that either is retired. So one such contact with the station brings a retired device back.
+
+The proofs assume that a save and a message are each all or nothing, and that no device lies. They
+take a note's day and its rank among crossed notes as given, and they stop at a device's rules and a
+single contact. Nothing is proved about scripts, seasons or the printed text. Outside a contact,
+indexes and overflow are checked at run time.
 
 ## What's only tested
 
-Long random histories are compared, step by step, with a model that never trims. That checks that the
-counts stand for the right entries, that no note is lost, which note stands, and who is blocking. It
-also checks that the devices agree and their logs empty once all have met the station. Contacts,
-scripts, seasons and the printed tables have tests too, and no proofs.
+Random histories are compared, step by step, with two models that never trim or merge. One drives
+the network a message at a time, with late and repeated messages. The other follows a script's own
+lines, and predicts every character that a contact, `status` and `report` print. They check:
+
+- which day a note gets, and which of two crossed notes is the later
+- what a crash loses, and that a device trims as soon as it can, even as it restarts
+- who is blocking, on how many entries, and how many entries a device hands over
+- that once all have met the station three times, they are active, agree and have empty logs
+
+A season's steps are tested against each of its options, and its whole report against a replay of
+its script. Wrong scripts and options are tested by examples.
 
 ## Where things are
 
 In src/, `device` has the rules, and is built from `sites` (merging notes), `journal` (the log and
 summary) and `knowledge` (the table). `network` adds flash, crashes and messages in the air, and has
-the claims about the whole fleet. The rest drives it. NOTES.md has the decisions that the spec left
-open.
+the claims about the whole fleet. They speak of `history`, a record of every entry that exists only
+in proofs. The rest drives it. src/proofs/ has the lemmas, and proofs/found/ the searches that
+`stet prove` saved. NOTES.md has the decisions that the spec left open.
