@@ -194,6 +194,12 @@ pub fn Network.trim(edit self, id: DeviceId) {
   claim @has_changed_only(id, old self)
     and identical(@memory[id].knowledge, old @memory[id].knowledge)
 
+  // The device reports the same, and its log keeps nothing that all are known to hold.
+  claim @memory[id].journal.conditions() == (old @memory[id].journal).conditions()
+  claim every author, run in @memory[id].journal.log {
+    run.start >= @memory[id].knowledge.held_by_all(author)
+  }
+
   @memory[id].trim()
   proof after_trim(old @memory[id], @memory[id], @flash)
 }
