@@ -51,6 +51,18 @@ test "a crash loses a message until it has been answered, even if the answer nev
     """
 }
 
+test "a device that knows it's retired gets nothing from a ranger who hasn't heard" {
+  steps = """
+    rangers anna ben
+    retire ben
+    meet station ben break 1
+    note anna fence north cut
+    meet {each("anna ben", "ben anna")}
+    report ben
+    """
+  expect run(steps).ends_with(": no sync with a retired device\nben reports nothing\n\n")
+}
+
 test "a device that restarts has trimmed again what it trimmed before" {
   steps = """
     rangers anna ben
