@@ -40,6 +40,9 @@ pub fn meet(edit fleet: Network, first: DeviceId, second: DeviceId, mishap: Mish
     agree(fleet.memory[first].knowledge, fleet.memory[second].knowledge)
   }
 
+  // When a device is turned away, nothing has passed in either direction.
+  claim if result.ending is :turned_away { identical(fleet.memory, old fleet.memory) }
+
   ranger = max(first, second)
   is_returning = min(first, second) == station and not fleet.is_active(ranger)
   before = fleet.memory[station].journal.held()
@@ -90,6 +93,8 @@ fn take_turns(edit fleet: Network, first: DeviceId, second: DeviceId, mishap: Mi
   claim if result.ending is :finished {
     agree(fleet.memory[first].knowledge, fleet.memory[second].knowledge)
   }
+
+  claim if result.ending is :turned_away { identical(fleet.memory, old fleet.memory) }
 
   var from = first, to = second, messages = 0
 
