@@ -28,7 +28,8 @@
   A crash loses what it has received since.
 - A ranger who knows that a device is retired won't sync with it. One who hasn't heard yet still
   does, and the notes that pass that way count.
-- A device that knows it's retired won't speak to a ranger, but takes in what that ranger sends.
+- A device that knows it's retired won't sync with a ranger, unless that ranger brings news of its
+  readmission.
 - A retired device can go on writing notes, even partway through rejoining.
 - If the station gains entries between its snapshot and the device's answer, it sends a new snapshot
   before it readmits the device.

@@ -109,6 +109,11 @@ fn take_turns(edit fleet: Network, first: DeviceId, second: DeviceId, mishap: Mi
       trust_each_other(fleet.memory[from].knowledge, fleet.memory[to].knowledge)
     }
 
+    invariant if messages == 0 { identical(fleet.memory, old fleet.memory) }
+    invariant if messages > 0 {
+      trust_each_other(fleet.memory[from].knowledge, fleet.memory[to].knowledge)
+    }
+
     decreases 4 - messages
 
     if not fleet.send(from, to) { return Outcome { ending: :turned_away, messages } }
@@ -145,12 +150,13 @@ fn deliver_last(edit fleet: Network) -> Bool? {
       and owes_answer == fleet.memory[message.to].owes_answer(message)
   } else {
     not trust_each_other(message.knowledge, (old fleet).memory[message.to].knowledge)
+      and identical(fleet.memory, old fleet.memory)
   }
 
   last = fleet.air.size - 1
   owes_answer: Bool? = fleet.deliver(last) catch refusal {
     match refusal {
-      :sender_retired => none
+      :retired => none
       :old_snapshot | :gap => panic("a message that was just made can't be out of step")
     }
   }

@@ -43,6 +43,16 @@ test "a ranger turns a retired device away until it has been to the station" {
   expect meet(edit fleet, first, second, none).ending == :finished and held_by(fleet, anna) == 1
 }
 
+test "a device that missed its own readmission hears of it from a ranger" {
+  var fleet = without_ben()
+  expect meet(edit fleet, station, ben, :breaks(2)).comeback?.is_readmitted == true
+  expect not fleet.memory[ben].knowledge.is_active(ben)
+
+  _ = meet(edit fleet, station, anna, none)
+  (first, second) = each((anna, ben), (ben, anna))
+  expect meet(edit fleet, first, second, none).ending == :finished
+}
+
 test "a comeback that fails at any message is completed by the next contact" {
   var fleet = without_ben()
   (first, second) = each((station, ben), (ben, station))

@@ -49,9 +49,9 @@ pub spec fn ends_at(runs: [Run], table: Knowledge) -> Bool {
 pub fn Message.from(self) -> DeviceId { @knowledge.owner }
 
 pub type Refusal =
-  | sender_retired  // Only the station deals with a retired device.
-  | old_snapshot    // The receiver has moved on since it was made.
-  | gap             // The message begins after entries that the receiver lacks.
+  | retired       // One of two rangers is retired, and only the station deals with it.
+  | old_snapshot  // The receiver has moved on since it was made.
+  | gap           // The message begins after entries that the receiver lacks.
 
 pub table Mistake   | message: Str {
   nothing_to_delete | "that device has no note on that site"
@@ -136,11 +136,17 @@ fn Device.refusal(self, message: Message) -> Refusal? {
     return if is_current { none } else { :old_snapshot }
   }
 
-  // The sender may bring the news of its own readmission.
-  is_retired =
-    theirs.orders[sender] <= @knowledge.orders[sender] and not @knowledge.is_active(sender)
-  if is_retired and @id() != station { return :sender_retired }
+  are_rangers = @id() != station and sender != station
+  if are_rangers and (@is_still_retired(sender, theirs) or @is_still_retired(@id(), theirs)) {
+    return :retired
+  }
+
   if @journal.connects_to(message.body.runs()) { none } else { :gap }
+}
+
+// Whether this device has heard that `id` is retired, and `theirs` has no news of a readmission.
+fn Device.is_still_retired(self, id: DeviceId, theirs: Knowledge) -> Bool {
+  not @knowledge.is_active(id) and theirs.orders[id] <= @knowledge.orders[id]
 }
 
 // A retired device rejoins in three messages. Its first hands over its unshared notes, the station

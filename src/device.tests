@@ -105,7 +105,7 @@ test "a retired device holds nobody up, and rangers turn it away" {
   var fleet = without_ben()
   expect fleet.log_sizes() == [0, 0, 3]
   expect fleet.devices[anna].message_for(ben) is none
-  expect fleet.tell(ben, anna) fails Refusal.sender_retired
+  expect fleet.tell(ben, anna) fails Refusal.retired
 }
 
 test "a returning device hands over its notes, and revives nothing" {

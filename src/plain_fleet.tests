@@ -56,7 +56,8 @@ fn PlainFleet.will_speak(self, from: Int, to: Int) -> Bool {
 }
 
 fn PlainFleet.will_listen(self, to: Int, from: Int) -> Bool {
-  to == station or max(@memory[to].orders[from], @memory[from].orders[from]) % 2 == 0
+  min(from, to) == station
+    or [from, to].all(id => max(@memory[to].orders[id], @memory[from].orders[id]) % 2 == 0)
 }
 
 fn PlainFleet.hear(edit self, to: Int, from: Int) {
