@@ -52,3 +52,11 @@ test "each of a season's options reaches its plan" with scenarios {
       == CommandResult { stdout: season.as_script(plan) }
   })
 }
+
+test "a fleet that's too large to simulate is refused" with scenarios {
+  with_tool(() => {
+    for rangers in [501, 2000, Int.max_value()] {
+      expect run_command("season --days 1 --rangers {rangers}").exit_code == 2
+    }
+  })
+}

@@ -26,6 +26,14 @@ expect run("rangers an\u{7}na") fails BadLine { problem: "a name has a control c
 expect problem_with("retire station") == "the station can't be retired"
 expect problem_with("retire ben\nretire ben") == "that device is already retired"
 
+test "a script can't name more rangers than can be simulated" {
+  names = List.filled_by(each(501, 100_000), at => "r{at}")
+  expect run("rangers {names.join(" ")}") fails BadLine {
+    number: 1,
+    problem: "there can be at most 500 rangers",
+  }
+}
+
 test "a crash loses a message until it has been answered, even if the answer never arrives" {
   steps = """
     rangers anna
