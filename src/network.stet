@@ -9,6 +9,9 @@ import ./sites { DeviceId, Site }
 
 part proofs/network
 
+// Memory grows with the cube of the fleet, and this many take 2 GB. The spec gives no limit.
+pub const max_rangers = 500
+
 pub type Network {
   pub readonly memory: List<Device>,
   pub readonly flash: List<Device>,  // What each device restarts from. A save is all or nothing.
@@ -115,6 +118,7 @@ pub proof fn report_the_same(fleet: Network, first: DeviceId, second: DeviceId, 
 
 pub fn Network.new(devices: Size) -> Network {
   require devices > 0
+  proved require devices <= max_rangers + 1
 
   fleet = List.filled_by(devices, id => Device.new(id, devices))
   Network {

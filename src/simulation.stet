@@ -1,7 +1,7 @@
 // A named fleet, and the steps that drive it.
 import ./contact { Mishap, Outcome }
 import ./knowledge { station }
-import ./network { Network }
+import ./network { Network, max_rangers }
 import ./sites { DeviceId, Site }
 
 pub type Step =
@@ -19,6 +19,8 @@ pub type Simulation {
 }
 
 pub fn Simulation.new(rangers: [Text]) -> Simulation {
+  proved require rangers.size <= max_rangers
+
   var names: List<Text> = ["station"]
   names.extend(rangers)
   Simulation { fleet: Network.new(names.size), names }
