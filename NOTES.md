@@ -7,6 +7,8 @@
   retired. The price is that a deleted site keeps one small marker in the summary for good.
 - **Does rejoining need an order too?** The spec only asks for one to retire a device. We readmit a
   retired device as soon as it has met the station and installed its snapshot.
+- **Are 500 rangers enough?** The spec gives no size. We refuse more, since 500 take 2 GB to simulate
+  and 1,000 would take 16 GB. The limit is `max_rangers` in src/network.stet.
 
 ## Rules that must always hold
 1. An entry leaves a log only when every active device is known to hold it.

@@ -42,7 +42,8 @@ its options. It shows the size of each log, and who is holding up the station's 
 | `report DEVICE` | Shows the conditions that the device reports. |
 
 A wrong option or script exits with 2, and prints only the mistake. Ten years of 5 rangers take under
-a second, and a season of 200 takes 15 seconds and 200 MB. Memory grows with the cube of the fleet.
+a second, and a season of 200 takes 15 seconds and 200 MB. Memory grows with the cube of the fleet,
+so there can be at most 500 rangers, who take 2 GB.
 
 ## What's proved
 

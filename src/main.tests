@@ -56,7 +56,10 @@ test "each of a season's options reaches its plan" with scenarios {
 test "a fleet that's too large to simulate is refused" with scenarios {
   with_tool(() => {
     for rangers in [501, 2000, Int.max_value()] {
-      expect run_command("season --days 1 --rangers {rangers}").exit_code == 2
+      expect run_command("season --days 1 --rangers {rangers}") == CommandResult {
+        exit_code: 2,
+        stderr: "patrol: --rangers must be 1 to 500 (see --help)\n",
+      }
     }
   })
 }

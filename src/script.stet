@@ -1,6 +1,7 @@
 // Scripts, which drive the simulated fleet with one step on each line. README.md lists the steps.
 import ./contact { Mishap }
 import ./device { Mistake }
+import ./network { max_rangers }
 import ./simulation { Simulation, Step }
 import ./sites { DeviceId, Kind, Site }
 import ./view
@@ -36,6 +37,10 @@ pub fn run(script: Str) -> Text {
 
 fn start(words: [Str]) -> Simulation {
   ["rangers", _, ..] = words else fail Problem { message: "a script begins with: rangers NAME..." }
+  if words.size - 1 > max_rangers {
+    fail Problem { message: "there can be at most {max_rangers} rangers" }
+  }
+
   var rangers = List<Text>()
   for name in words[1..] {
     if name == "station" or rangers.has(name) {

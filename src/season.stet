@@ -5,6 +5,7 @@ import random
 import unicode
 import ./contact { Mishap, Outcome }
 import ./knowledge { station }
+import ./network { max_rangers }
 import ./script
 import ./simulation { Simulation, Step }
 import ./sites { DeviceId, Site }
@@ -12,9 +13,10 @@ import ./view
 
 pub type Percent = Int where 0 <= it <= 100
 pub type Count = Int where it >= 1
+pub type RangerCount = Int where 1 <= it <= max_rangers
 
 pub data Plan {
-  rangers: Count = 5,        // how many rangers carry a handheld
+  rangers: RangerCount = 5,  // how many rangers carry a handheld
   days: Count = 84,          // how long the season lasts
   seed: Int = 1,             // the same seed gives the same season
   breaks: Percent = 20,      // the chance that a contact's link fails, in percent

@@ -17,3 +17,10 @@ test "$(tail -n 13 out | grep -cE ' active +0 +12  -$')" = 13
 
 "$PROGRAM" season --script | "$PROGRAM" run - > out
 grep -qF 'rejoins from a snapshot' out
+
+# The largest fleet still runs.
+{
+  echo rangers $(seq -f 'r%g' 500)
+  printf 'note r500 fence north cut\nmeet r500 station\nreport station\n'
+} | "$PROGRAM" run - > out
+grep -qF 'fence  north  cut  r500, day 1' out
