@@ -18,6 +18,7 @@ expect problem_with("meet anna anna") == "a device can't meet itself"
 expect problem_with("meet anna ben crash 0") == "messages are counted from 1"
 expect problem_with("meet anna ben break -1") == "-1 isn't a whole number"
 expect problem_with("day 999999999999999999") == "999999999999999999 is too large"
+expect problem_with("day 99999999999999999999") == "99999999999999999999 is too large"
 expect problem_with("note anna gate north open") == "expected waterhole or fence, not gate"
 expect problem_with("note anna fence north") == usage("note")
 expect problem_with("delete anna fence north") == "that device has no note on that site"
