@@ -124,8 +124,9 @@ fn parse_site(kind: Str, name: Str) -> Site {
 }
 
 fn parse_count(word: Str) -> Size {
-  number = word.parse_digits(10) else fail Problem { message: "{word} isn't a whole number" }
-  Size.of(number) else fail Problem { message: "{word} is too large" }
+  count = word.parse_size_clamped() else fail Problem { message: "{word} isn't a whole number" }
+  if count == Size.largest() { fail Problem { message: "{word} is too large" } }
+  count
 }
 
 // The line that `parse_step` reads as this step.
