@@ -93,6 +93,7 @@ pub fn Device.retire(edit self, lost: DeviceId) {
 
   claim succeeds == (@id() == station and lost != station and (old @knowledge).is_active(lost))
   claim if fails { identical(self, old self) } else { not @knowledge.is_active(lost) }
+  claim every id, count in old @knowledge.orders { id == lost or @knowledge.orders[id] == count }
 
   if @id() != station { fail Mistake.not_the_station }
   if lost == station { fail Mistake.retiring_station }

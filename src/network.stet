@@ -186,6 +186,11 @@ pub fn Network.delete(edit self, id: DeviceId, site: Site) {
 }
 
 pub fn Network.retire(edit self, lost: DeviceId) {
+  claim succeeds == (lost != station and counts_as_active(old @flash, lost))
+  claim every id in 0..@flash.size {
+    counts_as_active(@flash, id) == (counts_as_active(old @flash, id) and (fails or id != lost))
+  }
+
   @memory[station].retire(lost)
   proof after_save(old @memory, @flash, @air, station, @memory[station])
   @flash[station] = @memory[station]

@@ -1,5 +1,6 @@
 // A named fleet, and the steps that drive it.
 import ./contact { Mishap, Outcome }
+import ./device { Device }
 import ./knowledge { station }
 import ./network { Network, max_rangers }
 import ./sites { DeviceId, Site }
@@ -28,6 +29,9 @@ pub fn Simulation.new(rangers: [Text]) -> Simulation {
 
 // Returns how the contact went, if the step is one. Each device trims as soon as it can.
 pub fn Simulation.apply(edit self, step: Step) -> Outcome? {
+  // No contact, crash or note retires a device, and an order retires only the one that it names.
+  claim before Device.retire(_, lost) { step is :retire(named) and named == lost }
+
   match step {
     :day(day) => @today = day
     :note(id, site, condition) => {
