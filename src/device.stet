@@ -70,16 +70,26 @@ pub fn Device.note(edit self, site: Site, condition: Str, today: Int) {
   claim @has_written_since(old self)
   claim @journal.latest(@id()).is_note(site, @id(), condition)
 
-  @write(site, @journal.state_of(site).noted(@id(), today, condition))
+  // The writer sees its own note, whatever its clock says and whatever the site's history.
+  claim @journal.conditions().get(site) is some(shown) and shown.condition == condition
+
+  state = @journal.state_of(site)
+  @write(site, state.noted(@id(), today, condition))
+  proof journal.shows_latest(old @journal, @journal, @id(), state)
 }
 
 pub fn Device.delete(edit self, site: Site) {
   claim if fails { identical(self, old self) } else { @has_written_since(old self) }
   claim if succeeds { @journal.latest(@id()).is_deletion(site) }
 
+  // Any site that the device reports can be deleted, and is then gone.
+  claim succeeds == (old @journal).conditions().has(site)
+  claim not @journal.conditions().has(site)
+
   state = @journal.state_of(site)
   if state.note is none { fail Mistake.nothing_to_delete }
   @write(site, state.deleted(@id()))
+  proof journal.shows_latest(old @journal, @journal, @id(), state)
 }
 
 fn Device.write(edit self, site: Site, take state: SiteState) {

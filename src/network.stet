@@ -170,6 +170,7 @@ pub fn Network.note(edit self, id: DeviceId, site: Site, condition: Str, today: 
 }
 
 pub fn Network.delete(edit self, id: DeviceId, site: Site) {
+  claim succeeds == (old @memory[id].journal).conditions().has(site)
   claim if succeeds {
     @has_recorded(id, old self) and @flash[id].journal.latest(id).is_deletion(site)
   }

@@ -1,4 +1,4 @@
-// Why adding entries to a journal revives no deleted site.
+// Why adding entries to a journal revives no deleted site, and why a new entry shows at once.
 part of journal
 
 spec fn Journal.has_no_note(self, site: Site) -> Bool {
@@ -40,5 +40,27 @@ proof fn stays_deleted(before: Journal, after: Journal, runs: [Run], site: Site)
 
     prove after.is_covered(site, bare)
     prove bare.covers(now)
+  }
+}
+
+pub proof fn shows_latest(before: Journal, after: Journal, author: DeviceId, seen: SiteState) {
+  require after.has_appended(author, before)
+
+  spec entry = after.latest(author)
+
+  require before.amounts_to(entry.site, seen) and entry.state.covers(seen)
+
+  claim after.conditions().get(entry.site) == entry.state.note
+
+  prove every bound: SiteState {
+    after.is_covered(entry.site, bound)
+      == (before.is_covered(entry.site, bound) and bound.covers(entry.state))
+  }
+
+  prove after.amounts_to(entry.site, entry.state)
+  prove every now: SiteState {
+    if after.amounts_to(entry.site, now) { now.note == entry.state.note }
+  } by {
+    sites.same_note(now, entry.state)
   }
 }
