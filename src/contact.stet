@@ -48,6 +48,7 @@ pub fn meet(edit fleet: Network, first: DeviceId, second: DeviceId, mishap: Mish
   before = fleet.memory[station].journal.held()
   var outcome = take_turns(edit fleet, first, second, mishap)
   if is_returning {
+    // A count can fall, if the station crashed with entries that it hadn't saved.
     after = fleet.memory[station].journal.held()
     outcome.comeback = Comeback {
       device: ranger,

@@ -43,6 +43,14 @@ test "a ranger turns a retired device away until it has been to the station" {
   expect meet(edit fleet, first, second, none).ending == :finished and held_by(fleet, anna) == 1
 }
 
+test "what the station loses in a crash doesn't count against a handover" {
+  var fleet = without_ben()
+  fleet.note(anna, okau, "low", 2)
+  expect fleet.send(anna, station) and fleet.deliver(0)  // The station hasn't saved this.
+  expect meet(edit fleet, ben, station, :crashes(1)).comeback?.handed_over == 0
+  expect held_by(fleet, station) == 0
+}
+
 test "a device that missed its own readmission hears of it from a ranger" {
   var fleet = without_ben()
   expect meet(edit fleet, station, ben, :breaks(2)).comeback?.is_readmitted == true
