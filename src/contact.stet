@@ -27,7 +27,7 @@ pub fn meet(edit fleet: Network, first: DeviceId, second: DeviceId, mishap: Mish
   // The exception is for a handover of more entries than an Int can count.
   claim never panics except [prelude.Slice.sum]
   claim terminates
-  claim result.messages <= 4
+  claim result.messages <= 4 and Network.send.calls.size <= 4
 
   // If nothing goes wrong, only a retirement stops a contact, and it never stops one at the
   // station.
@@ -89,6 +89,7 @@ fn take_turns(edit fleet: Network, first: DeviceId, second: DeviceId, mishap: Mi
     trust_each_other(old fleet.memory[first].knowledge, old fleet.memory[second].knowledge)
   claim never panics
   claim terminates
+  claim Network.send.calls.size <= 4
   claim result.messages <= 4 and fleet.memory.size == old fleet.memory.size
   claim if mishap is none and is_welcome { result.ending is :finished }
   claim if result.ending is :finished {
@@ -105,6 +106,7 @@ fn take_turns(edit fleet: Network, first: DeviceId, second: DeviceId, mishap: Mi
     invariant fleet.memory.size == old fleet.memory.size
     invariant (from == first and to == second) or (from == second and to == first)
     invariant 0 <= messages <= 3
+    invariant Network.send.calls.size == messages
     invariant has_progressed(fleet.memory[from].knowledge, fleet.memory[to].knowledge, messages)
     invariant if is_welcome {
       trust_each_other(fleet.memory[from].knowledge, fleet.memory[to].knowledge)
