@@ -33,17 +33,20 @@ its options. It shows the size of each log, and who is holding up the station's 
 | `day N` | Sets the clocks, which start at day 1. |
 | `note DEVICE waterhole SITE CONDITION...` | Notes a condition, in any words. `fence` works the same way. |
 | `delete DEVICE waterhole SITE` | Deletes a site that the device has a note on. |
-| `meet A B` | A and B sync. They send messages in turn, starting with A. |
+| `meet A B` | A and B sync. They send messages in turn, starting with A, or with B if A won't speak. |
 | `meet A B break N` | The link fails once N messages have arrived. |
-| `meet A B crash N` | Whoever receives message N crashes on reading it. |
+| `meet A B crash N` | Whoever takes message N crashes on reading it. One that's turned away doesn't count. |
 | `crash DEVICE` | The device restarts from what it last saved. |
 | `retire DEVICE` | The station writes the device off. The order spreads as devices meet. |
 | `status` | Shows each log's size, and whom each device is waiting for, on how many entries. |
 | `report DEVICE` | Shows the conditions that the device reports. |
 
-A wrong option or script exits with 2, and prints only the mistake. Ten years of 5 rangers take under
-a second, and a season of 200 takes 15 seconds and 200 MB. Memory grows with the cube of the fleet,
-so there can be at most 500 rangers, who take 2 GB.
+A wrong option or script exits with 2, and prints only the mistake. Lost output exits with 3.
+
+Ten years of 5 rangers take under a second, and a season of 200 takes 15 seconds and 200 MB. Memory
+grows with the cube of the fleet, so there can be at most 500 rangers, who take 2 GB. Each save copies
+the device's whole log and summary, so a run slows as they grow. Ten years with a lost device that's
+never retired take 2 seconds, twenty take 12, and noting and syncing 10,000 different sites takes 12.
 
 ## What's proved
 
@@ -60,6 +63,8 @@ These hold however messages are lost, delayed, repeated or reordered, and whenev
 - A note or a deletion is saved by its writer at once, and is never changed or lost there. Every log
   and message holds the very entries that were written, and a device's log and summary together say
   just what they would if nothing had been trimmed.
+- A device reports its own note as soon as it's written. It can delete any site that it reports, and
+  no other, and then reports nothing there.
 - A device that takes a message keeps all that it held, and gains all that the sender held. That
   goes for a handover too, and for a device that gives up its own summary for a snapshot's.
 - For each site, a device reports one of the notes that it holds: the latest of those whose writers
@@ -68,8 +73,9 @@ These hold however messages are lost, delayed, repeated or reordered, and whenev
 - Two devices that hold the same entries report the same.
 
 **Retiring and rejoining**
-- No message retires a device. The station readmits one only after that device has heard of its
-  retirement, which it can hear only from a snapshot.
+- Only an order retires a device, and only the one that it names. No message, crash or note does.
+- The station readmits a device only after it has heard of its retirement, which it can hear only
+  from a snapshot.
 - The station never refuses a handover.
 
 **Contacts**
@@ -77,13 +83,15 @@ These hold however messages are lost, delayed, repeated or reordered, and whenev
   64-bit number can count.
 - One that finishes leaves both devices active by their tables, with the same entries and the same
   table.
+- In one that's turned away ("no sync"), neither device gains an entry or any news.
 - With no break or crash, it always finishes if it's with the station, or if neither ranger has
   heard that either is retired. So one such contact with the station brings a retired device back.
 
 The proofs assume that a save and a message are each all or nothing, and that no device lies. They
 take a note's day and its rank among crossed notes as given, and they stop at a device's rules and a
-single contact. Nothing is proved about scripts, seasons or the printed text. Outside a contact,
-indexes and overflow are checked at run time.
+single step. Of scripts and seasons, it's proved only that they start no fleet that's over the limit,
+and nothing is proved about the printed text. Outside a contact, indexes and overflow are checked at
+run time.
 
 ## What's only tested
 
