@@ -58,14 +58,7 @@ pub proof fn after_append(history: History, before: Journal, after: Journal, aut
 
   claim history.with_entry(author, after.latest(author)).explains(after)
 
-  spec entry = after.latest(author)
   closed_after_append(history, before, after, author)
-  prove every site: Site {
-    every bound: SiteState {
-      after.is_covered(site, bound)
-        == (before.is_covered(site, bound) and (entry.site != site or bound.covers(entry.state)))
-    }
-  }
 }
 
 // The greatest note on `site` whose writer had heard of all the deletions in `known`.

@@ -57,7 +57,6 @@ pub proof fn shows_latest(before: Journal, after: Journal, author: DeviceId, see
       == (before.is_covered(entry.site, bound) and bound.covers(entry.state))
   }
 
-  prove after.amounts_to(entry.site, entry.state)
   prove every now: SiteState {
     if after.amounts_to(entry.site, now) { now.note == entry.state.note }
   } by {
