@@ -119,6 +119,8 @@ fn take_turns(edit fleet: Network, first: DeviceId, second: DeviceId, mishap: Mi
 
     decreases 4 - messages
 
+    // A device that has taken a message is willing to answer it.
+    prove messages == 0 or fleet.memory[from].talks_to(to)
     if not fleet.send(from, to) { return Outcome { ending: :turned_away, messages } }
     if mishap is some(:breaks(after)) and after == messages {
       fleet.drop(fleet.air.size - 1)
@@ -127,7 +129,11 @@ fn take_turns(edit fleet: Network, first: DeviceId, second: DeviceId, mishap: Mi
 
     spec listener = fleet.memory[to]
     spec message = fleet.air[fleet.air.size - 1]
-    owes_answer = deliver_last(edit fleet) else return Outcome { ending: :turned_away, messages }
+    owes_answer = deliver_last(edit fleet) else {
+      prove messages == 0  // Once one message has been taken, the two trust each other.
+      return Outcome { ending: :turned_away, messages }
+    }
+
     proof after_turn(listener, fleet.memory[to], message, messages)
     messages += 1
     if mishap is some(:crashes(after)) and after == messages {
