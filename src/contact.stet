@@ -119,9 +119,12 @@ fn take_turns(edit fleet: Network, first: DeviceId, second: DeviceId, mishap: Mi
 
     decreases 4 - messages
 
-    // A device that has taken a message is willing to answer it.
-    prove messages == 0 or fleet.memory[from].talks_to(to)
-    if not fleet.send(from, to) { return Outcome { ending: :turned_away, messages } }
+    // Once one message has been taken, the two trust each other, so neither is turned away later.
+    if not fleet.send(from, to) {
+      prove messages == 0 and identical(fleet.memory, old fleet.memory)
+      return Outcome { ending: :turned_away, messages }
+    }
+
     if mishap is some(:breaks(after)) and after == messages {
       fleet.drop(fleet.air.size - 1)
       return Outcome { ending: :broken, messages }
@@ -130,7 +133,7 @@ fn take_turns(edit fleet: Network, first: DeviceId, second: DeviceId, mishap: Mi
     spec listener = fleet.memory[to]
     spec message = fleet.air[fleet.air.size - 1]
     owes_answer = deliver_last(edit fleet) else {
-      prove messages == 0  // Once one message has been taken, the two trust each other.
+      prove messages == 0 and identical(fleet.memory, old fleet.memory)
       return Outcome { ending: :turned_away, messages }
     }
 
