@@ -14,10 +14,10 @@
 - **What should one wrong clock do to a site?** A note never has an earlier day than the one that it
   replaces. So after a note dated day 900, every later one on that site is shown as day 900, and of
   two that cross, the more revised stands: "down", noted twice on day 10, beats "mended" on day 20.
-  Deleting the site clears that. The alternative is to keep the writer's own day as well, to show and
-  to break such ties.
-- **Are 500 rangers enough?** The spec gives no size. We refuse more, since 500 take 2 GB to simulate
-  and 1,000 would take 16 GB. The limit is `max_rangers` in src/network.stet.
+  Deleting the site clears that. The alternative is to keep the writer's own day as well, to show
+  and to break such ties.
+- **Are 500 rangers enough?** The spec gives no size. We refuse more, since 500 take 2 GB to
+  simulate and 1,000 would take 16 GB. The limit is `max_rangers` in src/network.stet.
 
 ## Rules that must always hold
 1. An entry leaves a log only when every active device is known to hold it.

@@ -44,9 +44,10 @@ its options. It shows the size of each log, and who is holding up the station's 
 A wrong option or script exits with 2, and prints only the mistake. Lost output exits with 3.
 
 Ten years of 5 rangers take under a second, and a season of 200 takes 15 seconds and 200 MB. Memory
-grows with the cube of the fleet, so there can be at most 500 rangers, who take 2 GB. Each save copies
-the device's whole log and summary, so a run slows as they grow. Ten years with a lost device that's
-never retired take 2 seconds, twenty take 12, and noting and syncing 10,000 different sites takes 12.
+grows with the cube of the fleet, so there can be at most 500 rangers, who take 2 GB. Each save
+copies the device's whole log and summary, so a run slows as they grow. Ten years with a lost device
+that's never retired take 2 seconds, twenty take 12, and noting and syncing 10,000 different sites
+takes 12.
 
 ## What's proved
 
@@ -89,9 +90,9 @@ These hold however messages are lost, delayed, repeated or reordered, and whenev
 
 The proofs assume that a save and a message are each all or nothing, and that no device lies. They
 take a note's day and its rank among crossed notes as given, and they stop at a device's rules and a
-single step. Of scripts and seasons, it's proved only that they start no fleet that's over the limit,
-and nothing is proved about the printed text. Outside a contact, indexes and overflow are checked at
-run time.
+single step. Of scripts and seasons, it's proved only that they start no fleet that's over the
+limit, and nothing is proved about the printed text. Outside a contact, indexes and overflow are
+checked at run time.
 
 ## What's only tested
 
