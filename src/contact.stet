@@ -96,7 +96,8 @@ fn take_turns(edit fleet: Network, first: DeviceId, second: DeviceId, mishap: Mi
     agree(fleet.memory[first].knowledge, fleet.memory[second].knowledge)
   }
 
-  claim if result.ending is :turned_away { identical(fleet.memory, old fleet.memory) }
+  claim if result.ending is :turned_away { result.messages == 0 }
+  claim if result.messages == 0 { identical(fleet.memory, old fleet.memory) }
 
   var from = first, to = second, messages = 0
 
@@ -108,23 +109,16 @@ fn take_turns(edit fleet: Network, first: DeviceId, second: DeviceId, mishap: Mi
     invariant 0 <= messages <= 3
     invariant Network.send.calls.size == messages
     invariant has_progressed(fleet.memory[from].knowledge, fleet.memory[to].knowledge, messages)
-    invariant if is_welcome {
-      trust_each_other(fleet.memory[from].knowledge, fleet.memory[to].knowledge)
-    }
-
     invariant if messages == 0 { identical(fleet.memory, old fleet.memory) }
-    invariant if messages > 0 {
+
+    // Once one message has been taken, the two trust each other, so neither is turned away later.
+    invariant if is_welcome or messages > 0 {
       trust_each_other(fleet.memory[from].knowledge, fleet.memory[to].knowledge)
     }
 
     decreases 4 - messages
 
-    // Once one message has been taken, the two trust each other, so neither is turned away later.
-    if not fleet.send(from, to) {
-      prove messages == 0 and identical(fleet.memory, old fleet.memory)
-      return Outcome { ending: :turned_away, messages }
-    }
-
+    if not fleet.send(from, to) { return Outcome { ending: :turned_away, messages } }
     if mishap is some(:breaks(after)) and after == messages {
       fleet.drop(fleet.air.size - 1)
       return Outcome { ending: :broken, messages }
@@ -132,11 +126,7 @@ fn take_turns(edit fleet: Network, first: DeviceId, second: DeviceId, mishap: Mi
 
     spec listener = fleet.memory[to]
     spec message = fleet.air[fleet.air.size - 1]
-    owes_answer = deliver_last(edit fleet) else {
-      prove messages == 0 and identical(fleet.memory, old fleet.memory)
-      return Outcome { ending: :turned_away, messages }
-    }
-
+    owes_answer = deliver_last(edit fleet) else return Outcome { ending: :turned_away, messages }
     proof after_turn(listener, fleet.memory[to], message, messages)
     messages += 1
     if mishap is some(:crashes(after)) and after == messages {
@@ -160,6 +150,9 @@ fn deliver_last(edit fleet: Network) -> Bool? {
   claim if result is some(owes_answer) {
     fleet.memory[message.to].has_received(message, (old fleet).memory[message.to])
       and owes_answer == fleet.memory[message.to].owes_answer(message)
+      and (min(message.from(), message.to) == station
+        or are_active(fleet.memory[message.to].knowledge, message.from(), message.to)
+        or not are_active(message.knowledge, message.from(), message.to))
   } else {
     not trust_each_other(message.knowledge, (old fleet).memory[message.to].knowledge)
       and identical(fleet.memory, old fleet.memory)
