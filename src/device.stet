@@ -1,7 +1,7 @@
 // The rules that each device follows. They use no radio, clock or storage: whoever runs a device
 // has to save it before sending a message that it has made, as src/network.stet does.
 import ./history { History }
-import ./journal { Entry, Journal, Run }
+import ./journal { Journal, Run }
 import ./knowledge { Knowledge, station }
 import ./sites { DeviceId, Site, SiteState }
 
@@ -74,7 +74,7 @@ pub fn Device.note(edit self, site: Site, condition: Str, today: Int) {
   claim @journal.conditions().get(site) is some(shown) and shown.condition == condition
 
   state = @journal.state_of(site)
-  @write(site, state.noted(@id(), today, condition))
+  @write(site, state.noted(@id(), today, condition), @journal.held())
   proof journal.shows_latest(old @journal, @journal, @id(), state)
 }
 
@@ -88,12 +88,12 @@ pub fn Device.delete(edit self, site: Site) {
 
   state = @journal.state_of(site)
   if state.note is none { fail Mistake.nothing_to_delete }
-  @write(site, state.deleted(@id()))
+  @write(site, state.deleted(@id()), @journal.held())
   proof journal.shows_latest(old @journal, @journal, @id(), state)
 }
 
-fn Device.write(edit self, site: Site, take state: SiteState) {
-  @journal.append(@knowledge.owner, Entry { site, state })
+fn Device.write(edit self, site: Site, take state: SiteState, take closes: List<Size>) {
+  @journal.append(@knowledge.owner, site, state, closes)
   @knowledge.count_own_entry()
 }
 

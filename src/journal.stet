@@ -1,12 +1,26 @@
 // A device's history: a log of recent entries, and a summary into which the older ones were folded.
 // Each author's entries are held in the order written, with no gaps, so one count for each author
 // says exactly what a journal holds.
+import ./open_notes { OpenNotes }
 import ./sites { DeviceId, Note, Site, SiteState }
 
 part proofs/journal
 
 // A note or a deletion, as the state in which its author left the site.
-pub data Entry { site: Site, state: SiteState }
+pub data Entry {
+  author: DeviceId,
+  position: Size,  // How many entries its author wrote before it.
+  site: Site,
+  state: SiteState,
+
+  // It closes the site's notes among each author's first so many entries: all that its writer held.
+  closes: List<Size>,
+}
+
+// Whether this is one of each author's first `counts[author]` entries.
+pub fn Entry.is_among(self, counts: [Size]) -> Bool {
+  @author < counts.size and @position < counts[@author]
+}
 
 pub spec fn Entry.is_note(self, site: Site, author: DeviceId, condition: Str) -> Bool {
   @site == site
@@ -40,6 +54,8 @@ spec fn is_tail(tail: Run, run: Run) -> Bool {
 
 pub type Journal {
   pub readonly summary: Map<Site, SiteState> = Map(),
+  // The trimmed notes that no trimmed entry closes.
+  pub readonly kept: OpenNotes = OpenNotes.new(),
   pub readonly log: List<Run>,  // One run for each author. What came before it is in the summary.
 }
 
@@ -157,6 +173,22 @@ pub fn Journal.conditions(self) -> Map<Site, Note> {
   notes
 }
 
+pub fn Journal.open_notes(self) -> OpenNotes {
+  var open = @kept
+  open.fold(@entries_before(@held()))
+  open
+}
+
+// What the log has of each author's first `counts[author]` entries.
+fn Journal.entries_before(self, counts: [Size]) -> List<Frozen<Entry>> {
+  var entries = List<Frozen<Entry>>()
+  for author, run in @log {
+    if counts[author] > run.start { entries.extend(run.entries[..counts[author] - run.start]) }
+  }
+
+  entries
+}
+
 // The last of `author`'s entries in the log.
 pub spec fn Journal.latest(self, author: DeviceId) -> Frozen<Entry> {
   require author < @log.size and @log[author].entries.size > 0
@@ -182,7 +214,14 @@ pub spec fn Journal.is_followed_by(self, entry: Frozen<Entry>, author: DeviceId)
   }
 }
 
-pub fn Journal.append(edit self, author: DeviceId, take entry: Entry) {
+pub fn Journal.append(
+  edit self,
+  author: DeviceId,
+  site: Site,
+  take state: SiteState,
+  take closes: List<Size>,
+) {
+  entry = Entry { author, position: @log[author].end(), site, state, closes }
   @log[author].entries.push(Frozen.of(entry))
 }
 
@@ -242,6 +281,7 @@ pub fn Journal.add(edit self, runs: [Run]) {
 }
 
 // Moves entries from the log to the summary, until it has each author's first `counts[author]`.
+// No note may stay in the log if an entry that closes it leaves, or it would be open again.
 pub fn Journal.trim(edit self, counts: [Size]) {
   require counts.size == @log.size
   require every author, run in @log { counts[author] <= run.end() }
@@ -258,6 +298,7 @@ pub fn Journal.trim(edit self, counts: [Size]) {
     @log[author].start == max(run.start, counts[author]) and @log[author].end() == run.end()
   }
 
+  @kept.fold(@entries_before(counts))
   for author, count in counts {
     invariant are_tails(@log, old @log)
     invariant every other, run in old @log {

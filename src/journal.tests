@@ -2,11 +2,11 @@ const okau = Site { kind: :waterhole, name: "okau" }
 const north = Site { kind: :fence, name: "north" }
 
 fn Journal.note(edit self, author: DeviceId, site: Site, condition: Str) {
-  @append(author, Entry { site, state: @state_of(site).noted(author, 1, condition) })
+  @append(author, site, @state_of(site).noted(author, 1, condition), @held())
 }
 
 fn Journal.delete(edit self, author: DeviceId, site: Site) {
-  @append(author, Entry { site, state: @state_of(site).deleted(author) })
+  @append(author, site, @state_of(site).deleted(author), @held())
 }
 
 // Two authors take turns, so that trimming only one of them folds entries out of order.
@@ -33,6 +33,22 @@ test "the summary has one line for each site, however many entries went into it"
   for _ in 0..100 { journal.note(1, okau, "dry") }
   journal.trim([2, 102])
   expect journal.log_size() == 0 and journal.summary.size == 2
+  expect journal.kept.on(okau).size == 1 and journal.kept.on(north).is_empty()
+}
+
+test "notes that crossed stay open, trimmed or not, until a writer has held them" {
+  var journal = Journal.new(2), other = Journal.new(2)
+  journal.note(0, north, "cut")
+  other.note(1, north, "sagging")
+  other.note(1, north, "down")
+  journal.add(other.log)
+  counts: [Size; 2] = [each(0..2), each(0..3)]
+  journal.trim(counts)
+  expect journal.open_notes().on(north).filter_map(entry => entry.state.note?.condition).sorted()
+    == ["cut", "down"]
+
+  journal.delete(0, north)
+  expect journal.open_notes().on(north).is_empty()
 }
 
 test "trimming less than before changes nothing" {

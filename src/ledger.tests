@@ -21,6 +21,18 @@ pub fn Ledger.standing(self, held: Set<Int>, site: Site) -> Note? {
     .max_by(note => (note.day, note.revision, note.author))
 }
 
+// The notes on the site that no writer of a note or deletion there had held.
+pub fn Ledger.open(self, held: Set<Int>, site: Site) -> List<Int> {
+  about = held.filter(at => @entries[at].site == site).keys()
+  about.filter(at => {
+    @entries[at].note is not none and not about.any(other => @entries[other].seen.has(at))
+  })
+}
+
+pub fn Ledger.notes(self, positions: [Int]) -> List<Note> {
+  positions.filter_map(at => @entries[at].note)
+}
+
 // Returns the new entry's position. With no condition, it's a deletion.
 pub fn Ledger.write(
   edit self,

@@ -110,6 +110,12 @@ fn Trial.check(self) {
     conditions = own.journal.conditions()
     for site in places {
       expect conditions.get(site) == @model.ledger.standing(@model.memory[id], site)
+      expect own.journal.open_notes().on(site).filter_map(entry => entry.state.note).sorted()
+        == @model.ledger.notes(@model.ledger.open(@model.memory[id], site)).sorted()
+
+      // However much has been written, the summary keeps at most one note by each device.
+      kept = own.journal.kept.on(site)
+      expect Set.of(kept.map(entry => entry.author)).size == kept.size
     }
 
     check_blockers(own)

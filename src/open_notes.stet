@@ -1,0 +1,32 @@
+// A note is open until an entry closes it. Open notes are kept whether or not they stand, because
+// any of them may come to be disputed. A site has at most one by each device.
+import ./journal { Entry }
+import ./sites { Site }
+
+// Both levels are frozen, so a save copies nothing, and a fold copies only the sites' names.
+pub type OpenNotes { pub readonly by_site: Frozen<Map<Site, Frozen<List<Frozen<Entry>>>>> }
+
+pub fn OpenNotes.new() -> OpenNotes { OpenNotes { by_site: Frozen.of(Map()) } }
+
+pub fn OpenNotes.on(self, site: Site) -> [Frozen<Entry>] {
+  notes = @by_site.get(site) else return []
+  notes.value
+}
+
+// Adds the notes among these entries, and drops those that the entries close, in any order.
+pub fn OpenNotes.fold(edit self, entries: [Frozen<Entry>]) {
+  for site, added in entries.group_by(entry => entry.site) {
+    notes = Frozen.of(left_open(@on(site), added))
+    @by_site.edit_value(by_site => by_site.set(site, notes))
+  }
+}
+
+fn left_open(open: [Frozen<Entry>], added: [Frozen<Entry>]) -> List<Frozen<Entry>> {
+  var closed = List<Size>()
+  for entry in added {
+    closed.grow_to(entry.closes.size, 0)
+    for author, count in entry.closes { closed[author] = max(closed[author], count) }
+  }
+
+  (open + added).filter(entry => entry.state.note is not none and not entry.is_among(closed))
+}
