@@ -26,4 +26,5 @@ ben      active      0        3  -
 ben reports:
 fence      north-cutline  cut by elephants  ben, day 2
 waterhole  okaukuejo      dry               anna, day 9
+disputed: fence old-boma
 

@@ -29,6 +29,17 @@ pub fn Ledger.open(self, held: Set<Int>, site: Site) -> List<Int> {
   })
 }
 
+pub fn Ledger.disputed(self, held: Set<Int>, site: Site) -> List<Int> {
+  reported = @standing(held, site)
+  @open(held, site).filter(at => {
+    note = @entries[at].note else panic("only a note is open")
+    match reported {
+      none => true
+      some(other) => not (other.condition == note.condition or other.day > note.day)
+    }
+  })
+}
+
 pub fn Ledger.notes(self, positions: [Int]) -> List<Note> {
   positions.filter_map(at => @entries[at].note)
 }

@@ -147,6 +147,37 @@ pub fn PlainFleet.report(self, id: Int) -> Text {
     rows.push([site.kind.name, site.name, note.condition, "{@names[note.author]}, day {note.day}"])
   }
 
-  if rows.is_empty() { return "{@names[id]} reports nothing\n\n" }
-  "{@names[id]} reports:\n{unicode.format_table(rows.sorted(), [])}\n"
+  var labels = List<Text>()
+  for row in @dispute_rows(id) { labels.push_unique("{row[0]} {row[1]}") }
+  ending: Text = if labels.is_empty() { "\n" } else { "disputed: {labels.join(", ")}\n\n" }
+  if rows.is_empty() { return "{@names[id]} reports nothing\n{ending}" }
+  "{@names[id]} reports:\n{unicode.format_table(rows.sorted(), [])}{ending}"
+}
+
+fn PlainFleet.dispute_rows(self, id: Int) -> List<List<Text>> {
+  var rows = List<(Text, Text, Int, List<Text>)>()
+  for site in Set.of(@ledger.entries.map(entry => entry.site)) {
+    against: Text = match @ledger.standing(@held(id), site) {
+      none => "against a deletion"
+      some(note) => "against {note.condition} ({@names[note.author]}, day {note.day})"
+    }
+
+    for note in @ledger.notes(@ledger.disputed(@held(id), site)) {
+      cells: List<Text> = [note.condition, "{@names[note.author]}, day {note.day}", against]
+      rows.push((site.kind.name, site.name, note.author, cells))
+    }
+  }
+
+  rows.sorted().map(((kind, name, _, cells)) => [kind, name] + cells)
+}
+
+pub fn PlainFleet.disputes(self, id: Int) -> Text {
+  rows = @dispute_rows(id)
+  heading: Text = match rows.size {
+    0 => "no disputed notes"
+    1 => "1 disputed note:"
+    else => "{rows.size} disputed notes:"
+  }
+
+  "{@names[id]} has {heading}\n{unicode.format_table(rows, [])}\n"
 }

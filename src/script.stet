@@ -62,6 +62,8 @@ fn run_line(edit world: Simulation, words: [Str]) -> Text {
   match words {
     ["status"] => "{view.status(world.fleet, world.names)}\n"
     ["report", name] => "{view.conditions(world.fleet, id_of(name, world.names), world.names)}\n"
+    ["disputes", name] =>
+      "{view.disputed_notes(world.fleet, id_of(name, world.names), world.names)}\n"
     else => {
       outcome = world.apply(parse_step(words, world.names)) else return ""
       "{words[1]} meets {words[2]}: {view.outcome(outcome, world.names)}\n"
@@ -99,16 +101,17 @@ fn parse_mishap(words: [Str]) -> Mishap? {
 }
 
 table usage(step: Str) -> Str {
-  "rangers" => "the rangers have already been named"
-  "day"     => "expected: day NUMBER"
-  "note"    => "expected: note DEVICE waterhole|fence SITE CONDITION..."
-  "delete"  => "expected: delete DEVICE waterhole|fence SITE"
-  "retire"  => "expected: retire DEVICE"
-  "crash"   => "expected: crash DEVICE"
-  "meet"    => "expected: meet DEVICE DEVICE [break|crash NUMBER]"
-  "status"  => "expected: status"
-  "report"  => "expected: report DEVICE"
-  else      => "expected day, note, delete, meet, crash, retire, status or report"
+  "rangers"  => "the rangers have already been named"
+  "day"      => "expected: day NUMBER"
+  "note"     => "expected: note DEVICE waterhole|fence SITE CONDITION..."
+  "delete"   => "expected: delete DEVICE waterhole|fence SITE"
+  "retire"   => "expected: retire DEVICE"
+  "crash"    => "expected: crash DEVICE"
+  "meet"     => "expected: meet DEVICE DEVICE [break|crash NUMBER]"
+  "status"   => "expected: status"
+  "report"   => "expected: report DEVICE"
+  "disputes" => "expected: disputes DEVICE"
+  else       => "expected day, note, delete, meet, crash, retire, status, report or disputes"
 }
 
 fn id_of(name: Str, names: [Text]) -> DeviceId {

@@ -22,6 +22,8 @@ expect problem_with("day 99999999999999999999") == "99999999999999999999 is too 
 expect problem_with("note anna gate north open") == "expected waterhole or fence, not gate"
 expect problem_with("note anna fence north") == usage("note")
 expect problem_with("delete anna fence north") == "that device has no note on that site"
+expect problem_with("disputes") == "expected: disputes DEVICE"
+expect problem_with("disputes cy") == "there's no device called cy"
 expect problem_with("meet anna ben break") == usage("meet")
 expect run("rangers an\u{7}na") fails BadLine { problem: "a name has a control character", .. }
 expect problem_with("retire station") == "the station can't be retired"
@@ -90,6 +92,12 @@ test "a device that waits for nobody trims its own notes and deletions at once" 
   expect run(steps + "status").contains("station  active      0        1  -")
 }
 
+test "a disputed site's name can't put a control character in a report" {
+  steps = "rangers anna\nnote anna fence a\u{1b}b cut\nnote station fence a\u{1b}b down\n"
+  printed = run(steps + "meet anna station\nreport anna\ndisputes anna")
+  expect printed.contains("\ndisputed: fence a\u{fffd}b\n") and not printed.contains("\u{1b}")
+}
+
 test "a step is written as the line that it was read from" {
   line = each(
     "day 3",
@@ -107,7 +115,7 @@ test "a step is written as the line that it was read from" {
 
 const vocabulary: List<Text> = [
   "rangers", "day", "note", "delete", "meet", "crash", "break", "retire", "status", "report",
-  "station", "anna", "ben", "fence", "0", "1", "#",
+  "disputes", "station", "anna", "ben", "fence", "0", "1", "#",
 ]
 
 test "any jumble of words is run or refused" (lines: List<List<u8>>) {
@@ -154,7 +162,8 @@ fn Trial.step(edit self, edit rng: random.Rng) {
       expect @run("day {@model.today}") == ""
     }
     1..=3 => {
-      condition = "level {rng.below(100)}"
+      // Some are the same.
+      condition = "level {rng.below(if rng.below(2) == 0 { 2 } else { 100 })}"
       expect @run("note {subject} {condition}") == ""
       @model.write(id, site, condition)
     }
@@ -180,7 +189,10 @@ fn Trial.step(edit self, edit rng: random.Rng) {
 
 fn Trial.check(edit self) {
   expect @run("status") == @model.status()
-  for id in 0..@devices { expect @run("report {everyone[id]}") == @model.report(id) }
+  for id in 0..@devices {
+    expect @run("report {everyone[id]}") == @model.report(id)
+    expect @run("disputes {everyone[id]}") == @model.disputes(id)
+  }
 }
 
 // Everyone visits the station three times: to hand over, to catch up, and to hear that all have.

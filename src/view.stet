@@ -2,8 +2,9 @@
 import unicode
 import ./contact { Comeback, Outcome }
 import ./device { Device }
+import ./disputes
 import ./network { Network }
-import ./sites { DeviceId }
+import ./sites { DeviceId, Note, Site }
 
 pub fn entry_count(count: Int) -> Text { count.with_noun("entry", "entries") }
 
@@ -30,15 +31,55 @@ pub fn status(fleet: Network, names: [Text]) -> Text {
 }
 
 pub fn conditions(fleet: Network, id: DeviceId, names: [Text]) -> Text {
-  notes = fleet.memory[id].journal.conditions()
-  if notes.is_empty() { return "{names[id]} reports nothing\n" }
+  own = fleet.memory[id].journal
+  notes = own.conditions()
+  disputed = disputed_line(disputes.by_site(own.open_notes(), notes).keys())
+  if notes.is_empty() { return "{names[id]} reports nothing\n{disputed}" }
 
   var rows = List<List<Text>>()
   for site, note in notes {
-    rows.push([site.kind.name, site.name, note.condition, "{names[note.author]}, day {note.day}"])
+    rows.push([site.kind.name, site.name, note.condition, byline(note, names)])
   }
 
-  "{names[id]} reports:\n{unicode.format_table(rows.sorted(), [])}"
+  "{names[id]} reports:\n{unicode.format_table(rows.sorted(), [])}{disputed}"
+}
+
+fn byline(note: Note, names: [Text]) -> Text { "{names[note.author]}, day {note.day}" }
+
+fn in_order(places: [Site]) -> List<Site> {
+  places.sorted_by(site => (site.kind.name, site.name[..]))
+}
+
+fn disputed_line(places: [Site]) -> Text {
+  if places.is_empty() { return "" }
+  labels = in_order(places).map(site => "{site.kind.name} {site.name}")
+
+  // As a table's cell, a site's name can't send control characters to the terminal.
+  unicode.format_table([["disputed: {labels.join(", ")}"]], [])
+}
+
+pub fn disputed_notes(fleet: Network, id: DeviceId, names: [Text]) -> Text {
+  own = fleet.memory[id].journal
+  notes = own.conditions()
+  disputed = disputes.by_site(own.open_notes(), notes)
+  if disputed.is_empty() { return "{names[id]} has no disputed notes\n" }
+
+  var rows = List<List<Text>>()
+  for site in in_order(disputed.keys()) {
+    against: Text = if notes.get(site) is some(reported) {
+      "against {reported.condition} ({byline(reported, names)})"
+    } else {
+      "against a deletion"
+    }
+
+    for note in disputed[site]
+        .filter_map(entry => entry.state.note)
+        .sorted_by(note => note.author) {
+      rows.push([site.kind.name, site.name, note.condition, byline(note, names), against])
+    }
+  }
+
+  "{names[id]} has {rows.size.with_noun("disputed note")}:\n{unicode.format_table(rows, [])}"
 }
 
 pub fn outcome(contact: Outcome, names: [Text]) -> Text {
