@@ -1,5 +1,6 @@
 // The rules that each device follows. They use no radio, clock or storage: whoever runs a device
 // has to save it before sending a message that it has made, as src/network.stet does.
+import ./disputes
 import ./history { History }
 import ./journal { Journal, Run }
 import ./knowledge { Knowledge, station }
@@ -55,6 +56,7 @@ pub type Refusal =
 
 pub table Mistake   | message: Str {
   nothing_to_delete | "that device has no note on that site"
+  nothing_to_settle | "that device has no dispute on that site"
   not_the_station   | "only the station can retire a device"
   retiring_station  | "the station can't be retired"
   already_retired   | "that device is already retired"
@@ -90,6 +92,17 @@ pub fn Device.delete(edit self, site: Site) {
   if state.note is none { fail Mistake.nothing_to_delete }
   @write(site, state.deleted(@id()), @journal.held())
   proof journal.shows_latest(old @journal, @journal, @id(), state)
+}
+
+// Accepts what the device reports on a site, by closing the notes there that it lists as disputed.
+pub fn Device.settle(edit self, site: Site) {
+  disputed = disputes.among(@journal.open_notes_on(site), @journal.state_of(site).note)
+  if disputed.is_empty() { fail Mistake.nothing_to_settle }
+
+  // This takes in each writer's earlier notes on the site too, but those are closed already.
+  var closes = List<Size>.filled(@knowledge.devices(), 0)
+  for note in disputed { closes[note.author] = note.position + 1 }
+  @write(site, SiteState {}, closes)
 }
 
 fn Device.write(edit self, site: Site, take state: SiteState, take closes: List<Size>) {

@@ -81,3 +81,182 @@ test "days are compared as shown, and writers are listed in the order named" {
 
     """
 }
+
+test "disputes outlast trimming, until they're settled or the site is noted again" {
+  steps = """
+    rangers anna ben
+    note anna fence boma sagging
+    meet anna ben
+    day 2
+    note ben fence boma down
+    delete anna fence boma
+    day 3
+    note anna fence north cut
+    note ben fence north intact
+    disputes anna
+    meet anna ben
+    meet ben station
+    meet station anna
+    meet station ben
+    status
+    disputes station
+    report station
+    settle station fence boma
+    disputes station
+    note station fence north cut
+    report station
+    status
+    """
+  expect script.run(steps) == """
+    anna meets ben: in step after 2 messages
+    anna has no disputed notes
+
+    anna meets ben: in step after 3 messages
+    ben meets station: in step after 2 messages
+    station meets anna: in step after 1 message
+    station meets ben: in step after 1 message
+    device   standing  log  summary  waiting for
+    station  active      0        2  -
+    anna     active      0        2  -
+    ben      active      0        2  -
+
+    station has 2 disputed notes:
+    fence  boma   down  ben, day 2   against a deletion
+    fence  north  cut   anna, day 3  against intact (ben, day 3)
+
+    station reports:
+    fence  north  intact  ben, day 3
+    disputed: fence boma, fence north
+
+    station has 1 disputed note:
+    fence  north  cut  anna, day 3  against intact (ben, day 3)
+
+    station reports:
+    fence  north  cut  station, day 3
+
+    device   standing  log  summary  waiting for
+    station  active      2        2  anna 2, ben 2
+    anna     active      0        2  -
+    ben      active      0        2  -
+
+
+    """
+}
+
+test "a settlement closes just what its device listed, and settlements that cross all count" {
+  steps = """
+    rangers anna ben cy
+    day 3
+    note anna fence north cut
+    note ben fence north intact
+    note cy fence north down
+    meet anna ben
+    meet ben station
+    settle station fence north
+    disputes station
+    # The settlement closed Anna's note, and neither Ben's nor one that the station hadn't seen.
+    meet cy station
+    disputes station
+    meet station anna
+    settle anna fence north
+    settle cy fence north
+    meet anna cy
+    disputes cy
+    report cy
+    """
+  expect script.run(steps) == """
+    anna meets ben: in step after 3 messages
+    ben meets station: in step after 2 messages
+    station has no disputed notes
+
+    cy meets station: in step after 3 messages
+    station has 1 disputed note:
+    fence  north  intact  ben, day 3  against down (cy, day 3)
+
+    station meets anna: in step after 2 messages
+    anna meets cy: in step after 3 messages
+    cy has no disputed notes
+
+    cy reports:
+    fence  north  down  cy, day 3
+
+
+    """
+}
+
+test "a retired device can settle, and hands the settlement over" {
+  steps = """
+    rangers anna ben
+    note anna fence boma sagging
+    meet anna ben
+    meet ben station
+    day 2
+    note ben fence boma down
+    day 9
+    delete anna fence boma
+    meet anna station
+    retire ben
+    meet station anna
+    status
+    day 30
+    meet ben station break 2
+    report ben
+    settle ben fence boma
+    crash ben
+    disputes ben
+    disputes station
+    meet ben station
+    report station
+    meet station anna
+    meet station ben
+    meet station anna
+    status
+    """
+  expect script.run(steps) == """
+    anna meets ben: in step after 2 messages
+    ben meets station: in step after 2 messages
+    anna meets station: in step after 2 messages
+    station meets anna: in step after 1 message
+    device   standing  log  summary  waiting for
+    station  active      0        1  -
+    anna     active      0        1  -
+    ben      retired     1        1  station 1, anna 1
+
+    ben meets station: broken after 2 messages; ben hands over 1 entry and is still retired
+    ben reports nothing
+    disputed: fence boma
+
+    ben has no disputed notes
+
+    station has 1 disputed note:
+    fence  boma  down  ben, day 2  against a deletion
+
+    ben meets station: in step after 2 messages; ben hands over 1 entry and rejoins from a snapshot
+    station reports nothing
+
+    station meets anna: in step after 2 messages
+    station meets ben: in step after 1 message
+    station meets anna: in step after 1 message
+    device   standing  log  summary  waiting for
+    station  active      0        1  -
+    anna     active      0        1  -
+    ben      active      0        1  -
+
+
+    """
+}
+
+test "a dispute can't be settled twice" {
+  steps = """
+    rangers anna ben
+    note anna fence north cut
+    note ben fence north intact
+    meet anna ben
+    settle anna fence north
+    settle anna fence north
+    """
+  expect script.run(steps) fails script.BadLine {
+    number: 6,
+    problem: "that device has no dispute on that site",
+  }
+}

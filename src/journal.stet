@@ -6,14 +6,17 @@ import ./sites { DeviceId, Note, Site, SiteState }
 
 part proofs/journal
 
-// A note or a deletion, as the state in which its author left the site.
+// A note, a deletion or a settlement.
 pub data Entry {
   author: DeviceId,
   position: Size,  // How many entries its author wrote before it.
   site: Site,
+
+  // The state in which its author left the site. A settlement's is blank, so it adds nothing.
   state: SiteState,
 
-  // It closes the site's notes among each author's first so many entries: all that its writer held.
+  // It closes the site's notes among each author's first so many entries. For a note or a deletion,
+  // that's all that its writer held.
   closes: List<Size>,
 }
 
@@ -29,7 +32,9 @@ pub spec fn Entry.is_note(self, site: Site, author: DeviceId, condition: Str) ->
     and note.condition == condition
 }
 
-pub spec fn Entry.is_deletion(self, site: Site) -> Bool { @site == site and @state.note is none }
+pub spec fn Entry.is_deletion(self, site: Site) -> Bool { @site == site and @state.is_deletion() }
+
+pub spec fn Entry.is_settlement(self, site: Site) -> Bool { @site == site and @state.is_blank() }
 
 // Consecutive entries by one author, who wrote `start` others before them.
 pub data Run { start: Size = 0, entries: List<Frozen<Entry>> = [] }
@@ -177,6 +182,11 @@ pub fn Journal.open_notes(self) -> OpenNotes {
   var open = @kept
   open.fold(@entries_before(@held()))
   open
+}
+
+// The same for one site, without the work of folding the others.
+pub fn Journal.open_notes_on(self, site: Site) -> List<Frozen<Entry>> {
+  open_notes.left_open(@kept.on(site), @entries_before(@held()).filter(entry => entry.site == site))
 }
 
 // What the log has of each author's first `counts[author]` entries.

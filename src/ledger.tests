@@ -5,15 +5,16 @@ import ./sites { DeviceId, Note, Site }
 pub data Written {
   author: DeviceId,
   site: Site,
-  seen: Set<Int>,  // The entries that its author held.
-  note: Note?,     // None for a deletion.
+  seen: Set<Int>,              // The entries that its author held.
+  note: Note?,                 // None for a deletion or a settlement.
+  settles: List<Int>? = none,  // The notes that it closes, if it's a settlement.
 }
 
 pub data Ledger { entries: List<Written> = [] }
 
 // Of the notes that were written knowing every deletion of the site, the latest stands.
 pub fn Ledger.standing(self, held: Set<Int>, site: Site) -> Note? {
-  about = held.filter(at => @entries[at].site == site)
+  about = held.filter(at => @entries[at].site == site and @entries[at].settles is none)
   deletions = about.filter(at => @entries[at].note is none)
   informed = about.filter(at => deletions.all(deletion => @entries[at].seen.has(deletion)))
   informed
@@ -21,11 +22,15 @@ pub fn Ledger.standing(self, held: Set<Int>, site: Site) -> Note? {
     .max_by(note => (note.day, note.revision, note.author))
 }
 
-// The notes on the site that no writer of a note or deletion there had held.
+// For two entries on the same site.
+fn Written.closes(self, at: Int) -> Bool {
+  if @settles is some(settled) { settled.has(at) } else { @seen.has(at) }
+}
+
 pub fn Ledger.open(self, held: Set<Int>, site: Site) -> List<Int> {
   about = held.filter(at => @entries[at].site == site).keys()
   about.filter(at => {
-    @entries[at].note is not none and not about.any(other => @entries[other].seen.has(at))
+    @entries[at].note is not none and not about.any(other => @entries[other].closes(at))
   })
 }
 
@@ -58,5 +63,11 @@ pub fn Ledger.write(
   revision = (replaced?.revision else -1) + 1
   note = condition.map(words => Note { day, revision, author, condition: words })
   @entries.push(Written { author, site, seen, note })
+  @entries.size - 1
+}
+
+// Returns the new entry's position.
+pub fn Ledger.settle(edit self, author: DeviceId, seen: Set<Int>, site: Site) -> Int {
+  @entries.push(Written { author, site, seen, note: none, settles: @disputed(seen, site) })
   @entries.size - 1
 }

@@ -186,6 +186,13 @@ pub fn Network.delete(edit self, id: DeviceId, site: Site) {
   @written = proof_only(@written.with_entry(id, @flash[id].journal.latest(id)))
 }
 
+pub fn Network.settle(edit self, id: DeviceId, site: Site) {
+  @memory[id].settle(site)
+  proof after_write(old self, id, @memory[id])
+  @flash[id] = @memory[id]
+  @written = proof_only(@written.with_entry(id, @flash[id].journal.latest(id)))
+}
+
 pub fn Network.retire(edit self, lost: DeviceId) {
   claim succeeds == (lost != station and counts_as_active(old @flash, lost))
   claim every id in 0..@flash.size {

@@ -19,6 +19,12 @@ fn Model.write(edit self, author: DeviceId, site: Site, condition: Text?, today:
   @flash[author] = @memory[author]
 }
 
+fn Model.settle(edit self, author: DeviceId, site: Site) {
+  at = @ledger.settle(author, @memory[author], site)
+  @memory[author].add(at)
+  @flash[author] = @memory[author]
+}
+
 fn Model.counts(self, held: Set<Int>) -> List<Int> {
   List.filled_by(@memory.size, author => held.count(at => @ledger.entries[at].author == author))
 }
@@ -74,7 +80,7 @@ fn Trial.step(edit self, edit rng: random.Rng) {
   id = rng.below(devices)
   other = (id + 1 + rng.below(devices - 1)) % devices
   site = places[rng.below(places.size)]
-  match rng.below(20) {
+  match rng.below(22) {
     0..=2 => {
       condition = "note {@model.ledger.entries.size}"
       today = rng.below(4)  // The clocks disagree, and often tie.
@@ -99,6 +105,12 @@ fn Trial.step(edit self, edit rng: random.Rng) {
     10 => { _ = @send(id, other) }
     11..=13 => if not @network.air.is_empty() { _ = @deliver(rng.below(@network.air.size)) }
     14 => if not @network.air.is_empty() { @drop(rng.below(@network.air.size)) }
+    15 | 16 => if @model.ledger.disputed(@model.memory[id], site).is_empty() {
+      expect @network.settle(id, site) fails Mistake.nothing_to_settle
+    } else {
+      @network.settle(id, site)
+      @model.settle(id, site)
+    }
     else => @meet(id, other, rng.between(1, 5))
   }
 }

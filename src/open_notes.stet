@@ -21,7 +21,8 @@ pub fn OpenNotes.fold(edit self, entries: [Frozen<Entry>]) {
   }
 }
 
-fn left_open(open: [Frozen<Entry>], added: [Frozen<Entry>]) -> List<Frozen<Entry>> {
+// What's open on a site that had the `open` notes, once more of its entries are `added`.
+pub fn left_open(open: [Frozen<Entry>], added: [Frozen<Entry>]) -> List<Frozen<Entry>> {
   var closed = List<Size>()
   for entry in added {
     closed.grow_to(entry.closes.size, 0)

@@ -46,6 +46,16 @@ pub fn PlainFleet.write(edit self, id: Int, site: Site, condition: Text?) {
   @save(id)
 }
 
+pub fn PlainFleet.has_dispute(self, id: Int, site: Site) -> Bool {
+  not @ledger.disputed(@held(id), site).is_empty()
+}
+
+pub fn PlainFleet.settle(edit self, id: Int, site: Site) {
+  at = @ledger.settle(id, @held(id), site)
+  @memory[id].holds[id].add(at)
+  @save(id)
+}
+
 pub fn PlainFleet.give_order(edit self, id: Int) {
   @memory[station].orders[id] += 1
   @save(station)

@@ -77,6 +77,7 @@ fn parse_step(words: [Str], names: [Text]) -> Step {
     ["note", name, kind, place, _, ..] =>
       :note(id_of(name, names), parse_site(kind, place), words[4..].join(" "))
     ["delete", name, kind, place] => :delete(id_of(name, names), parse_site(kind, place))
+    ["settle", name, kind, place] => :settle(id_of(name, names), parse_site(kind, place))
     ["retire", name] => :retire(id_of(name, names))
     ["crash", name] => :crash(id_of(name, names))
     ["meet", first, second, ..] => {
@@ -105,13 +106,14 @@ table usage(step: Str) -> Str {
   "day"      => "expected: day NUMBER"
   "note"     => "expected: note DEVICE waterhole|fence SITE CONDITION..."
   "delete"   => "expected: delete DEVICE waterhole|fence SITE"
+  "settle"   => "expected: settle DEVICE waterhole|fence SITE"
   "retire"   => "expected: retire DEVICE"
   "crash"    => "expected: crash DEVICE"
   "meet"     => "expected: meet DEVICE DEVICE [break|crash NUMBER]"
   "status"   => "expected: status"
   "report"   => "expected: report DEVICE"
   "disputes" => "expected: disputes DEVICE"
-  else       => "expected day, note, delete, meet, crash, retire, status, report or disputes"
+  else       => "expected day, note, delete, settle, meet, crash, retire, status, report or disputes"
 }
 
 fn id_of(name: Str, names: [Text]) -> DeviceId {
@@ -138,6 +140,7 @@ pub fn line_for(step: Step, names: [Text]) -> Text {
     :day(day) => "day {day}"
     :note(id, site, condition) => "note {names[id]} {site.kind.name} {site.name} {condition}"
     :delete(id, site) => "delete {names[id]} {site.kind.name} {site.name}"
+    :settle(id, site) => "settle {names[id]} {site.kind.name} {site.name}"
     :retire(id) => "retire {names[id]}"
     :crash(id) => "crash {names[id]}"
     :meet(first, second, mishap) => {

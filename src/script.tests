@@ -22,6 +22,8 @@ expect problem_with("day 99999999999999999999") == "99999999999999999999 is too 
 expect problem_with("note anna gate north open") == "expected waterhole or fence, not gate"
 expect problem_with("note anna fence north") == usage("note")
 expect problem_with("delete anna fence north") == "that device has no note on that site"
+expect problem_with("settle anna fence north") == "that device has no dispute on that site"
+expect problem_with("settle anna fence") == "expected: settle DEVICE waterhole|fence SITE"
 expect problem_with("disputes") == "expected: disputes DEVICE"
 expect problem_with("disputes cy") == "there's no device called cy"
 expect problem_with("meet anna ben break") == usage("meet")
@@ -92,6 +94,19 @@ test "a device that waits for nobody trims its own notes and deletions at once" 
   expect run(steps + "status").contains("station  active      0        1  -")
 }
 
+test "and so its own settlements" {
+  steps = """
+    rangers anna
+    note anna fence north cut
+    note station fence north intact
+    meet anna station
+    retire anna
+    settle station fence north
+    status
+    """
+  expect run(steps).contains("station  active      0        1  -")
+}
+
 test "a disputed site's name can't put a control character in a report" {
   steps = "rangers anna\nnote anna fence a\u{1b}b cut\nnote station fence a\u{1b}b down\n"
   printed = run(steps + "meet anna station\nreport anna\ndisputes anna")
@@ -103,6 +118,7 @@ test "a step is written as the line that it was read from" {
     "day 3",
     "note anna fence north cut through",
     "delete ben waterhole okau",
+    "settle anna fence north",
     "retire ben",
     "crash anna",
     "meet ben station",
@@ -115,7 +131,7 @@ test "a step is written as the line that it was read from" {
 
 const vocabulary: List<Text> = [
   "rangers", "day", "note", "delete", "meet", "crash", "break", "retire", "status", "report",
-  "disputes", "station", "anna", "ben", "fence", "0", "1", "#",
+  "disputes", "settle", "station", "anna", "ben", "fence", "0", "1", "#",
 ]
 
 test "any jumble of words is run or refused" (lines: List<List<u8>>) {
@@ -156,7 +172,7 @@ fn Trial.step(edit self, edit rng: random.Rng) {
   other = (id + 1 + rng.below(@devices - 1)) % @devices
   site = places[rng.below(places.size)]
   subject = "{everyone[id]} {site.kind.name} {site.name}"
-  match rng.below(16) {
+  match rng.below(18) {
     0 => {
       @model.today = rng.below(5)  // The day may go back.
       expect @run("day {@model.today}") == ""
@@ -183,6 +199,12 @@ fn Trial.step(edit self, edit rng: random.Rng) {
     }
     8 | 9 => @meet(id, other, rng.below(5), none)
     10 | 11 => @meet(id, other, none, rng.between(1, 5))
+    12 | 13 => if @model.has_dispute(id, site) {
+      expect @run("settle {subject}") == ""
+      @model.settle(id, site)
+    } else {
+      expect @run("settle {subject}") fails Mistake.nothing_to_settle
+    }
     else => @meet(id, other, none, none)
   }
 }

@@ -9,6 +9,7 @@ pub type Step =
   | day(Size)
   | note(DeviceId, Site, Text)
   | delete(DeviceId, Site)
+  | settle(DeviceId, Site)
   | retire(DeviceId)
   | crash(DeviceId)
   | meet(DeviceId, DeviceId, Mishap?)
@@ -40,6 +41,10 @@ pub fn Simulation.apply(edit self, step: Step) -> Outcome? {
     }
     :delete(id, site) => {
       @fleet.delete(id, site)
+      @fleet.trim(id)
+    }
+    :settle(id, site) => {
+      @fleet.settle(id, site)
       @fleet.trim(id)
     }
     :retire(id) => {

@@ -29,6 +29,10 @@ pub spec fn SiteState.tally(self, device: Int) -> Int {
   if DeviceId.of(device) is some(id) { @deletions.get(id) else 0 } else { 0 }
 }
 
+pub spec fn SiteState.is_blank(self) -> Bool { @note is none and @deletions.is_empty() }
+
+pub spec fn SiteState.is_deletion(self) -> Bool { @note is none and not @deletions.is_empty() }
+
 // Whether `author` wrote this on seeing `seen`: it counts the same deletions, and itself if it's
 // one.
 pub spec fn SiteState.follows(self, seen: SiteState, author: DeviceId) -> Bool {
