@@ -197,7 +197,8 @@ pub fn report(plan: Plan) -> Text {
   season.gather()
   text.add("\nOnce every ranger within reach has caught up at the station\n")
   for line in season.news { text.add("{line}\n") }
-  text + view.status(season.world.fleet, names)
+  text.add(view.status(season.world.fleet, names))
+  "{text}\n{view.disputed_notes(season.world.fleet, station, names)}"
 }
 
 fn Season.row(self) -> List<Text> {

@@ -160,17 +160,19 @@ test "rangers delete sites too, and a large fleet has names for all" {
 // What a script printed for some contacts, and for the `status` after them.
 data Replayed { contacts: List<Text>, status: List<Text> }
 
-// Runs a season's script with a `status` after each day, and once more after a gathering.
-fn replay(plan: Plan) -> List<Replayed> {
+// A season's script with a `status` after each day, and once more after a gathering.
+fn with_statuses(plan: Plan) -> Text {
   season = played(plan)
   paragraphs = as_script(plan).split_text("\n\n").map(paragraph => "{paragraph}\n")
   var steps = copy paragraphs[0]
   for day in paragraphs[1..=plan.days] { steps.add("{day}status\n") }
   visits = season.rangers_in_reach().map(id => "meet {season.world.names[id]} station\n")
-  steps.add("{visits.join("").repeat(3)}status\n")
+  "{steps}{visits.join("").repeat(3)}status\n"
+}
 
+fn replay(plan: Plan) -> List<Replayed> {
   var parts = List<Replayed>()
-  for printed in script.run(steps).trim().split_text("\n\n") {
+  for printed in script.run(with_statuses(plan)).trim().split_text("\n\n") {
     lines: List<Text> = printed.lines().map(line => "{line}")
     start = lines.size - (plan.rangers + 2)
     parts.push(Replayed { contacts: lines[..start], status: lines[start..] })
@@ -220,6 +222,8 @@ fn expected_report(plan: Plan) -> Text {
   broken = contacts.count(line => line.contains("broken after"))
   crashed = contacts.count(line => line.contains("crashed after"))
   gathering = parts[plan.days]
+  printed = script.run("{with_statuses(plan)}disputes station\n")
+  disputes = printed.trim().split_text("\n\n").last() else panic("nothing was printed")
   """
     Entries in each device's log
     {unicode.format_table(rows, List.filled(names.size + 1, unicode.Align.right))}
@@ -230,6 +234,8 @@ fn expected_report(plan: Plan) -> Text {
 
     Once every ranger within reach has caught up at the station
     {(gathering.comebacks() + gathering.status).join("\n")}
+
+    {disputes}
 
     """
 }
@@ -246,4 +252,34 @@ test "a season's report shows what its script does, day by day" {
   }
 
   expect report(plan) == expected_report(plan)
+}
+
+test "a season ends with the station's disputes, none of them settled" {
+  expect report(Plan { rangers: 3, days: 14, lost: 0, seed: 5 }) == """
+    Entries in each device's log
+    day  station  anna  ben  selma  station waits most for  news
+      7        3     5   11      5  ben 3
+     14        2     5    5      2  ben 2
+
+    Entries written: 31. Contacts: 27, of which 2 broke and 3 ended in a crash.
+
+    At the end of day 14
+    device   standing  log  summary  waiting for
+    station  active      2       10  ben 2
+    anna     active      5       10  station 5, selma 2
+    ben      active      5       10  station 5, selma 2
+    selma    active      2       10  ben 2
+
+    Once every ranger within reach has caught up at the station
+    device   standing  log  summary  waiting for
+    station  active      0       11  -
+    anna     active      0       11  -
+    ben      active      0       11  -
+    selma    active      0       11  -
+
+    station has 2 disputed notes:
+    waterhole  halali     full         anna, day 8  against pump broken (selma, day 8)
+    waterhole  okaukuejo  pump broken  ben, day 12  against low (selma, day 12)
+
+    """
 }

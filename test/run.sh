@@ -13,7 +13,7 @@ grep -qF "isn't UTF-8" err
 
 # Ten years, with a third of the fleet lost along the way, still end with every log empty.
 "$PROGRAM" season --rangers 12 --lost 4 --days 3650 > out
-test "$(tail -n 13 out | grep -cE ' active +0 +12  -$')" = 13
+test "$(sed '1,/^Once every ranger/d' out | grep -cE ' active +0 +12  -$')" = 13
 
 "$PROGRAM" season --script | "$PROGRAM" run - > out
 grep -qF 'rejoins from a snapshot' out
