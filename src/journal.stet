@@ -16,8 +16,10 @@ pub data Entry {
   state: SiteState,
 
   // It closes the site's notes among each author's first so many entries. For a note or a deletion,
-  // that's all that its writer held.
-  closes: List<Size>,
+  // that's all that its writer held. The writer's own count is kept apart, and is 0 in the list, so
+  // that the entries written between two contacts can share one list.
+  closes_own: Size,
+  closes_others: Frozen<List<Size>>,
 }
 
 // Whether this is one of each author's first `counts[author]` entries.
@@ -231,8 +233,16 @@ pub fn Journal.append(
   take state: SiteState,
   take closes: List<Size>,
 ) {
-  entry = Entry { author, position: @log[author].end(), site, state, closes }
-  @log[author].entries.push(Frozen.of(entry))
+  edit run = @log[author]
+  closes_own = replace(edit closes[author], 0)
+  closes_others = if run.entries.last() is some(last) and last.closes_others.value == closes {
+    last.closes_others
+  } else {
+    Frozen.of(closes)
+  }
+
+  entry = Entry { author, position: run.end(), site, state, closes_own, closes_others }
+  run.entries.push(Frozen.of(entry))
 }
 
 // What the log has after each author's first `counts[author]` entries.

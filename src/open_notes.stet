@@ -24,9 +24,13 @@ pub fn OpenNotes.fold(edit self, entries: [Frozen<Entry>]) {
 // What's open on a site that had the `open` notes, once more of its entries are `added`.
 pub fn left_open(open: [Frozen<Entry>], added: [Frozen<Entry>]) -> List<Frozen<Entry>> {
   var closed = List<Size>()
-  for entry in added {
-    closed.grow_to(entry.closes.size, 0)
-    for author, count in entry.closes { closed[author] = max(closed[author], count) }
+  for at, entry in added {
+    closed.grow_to(max(entry.closes_others.size, entry.author + 1), 0)
+    closed[entry.author] = max(closed[entry.author], entry.closes_own)
+
+    // Entries that were written together share this list, which is as long as the fleet is large.
+    if at > 0 and entry.closes_others == added[at - 1].closes_others { continue }
+    for author, count in entry.closes_others.value { closed[author] = max(closed[author], count) }
   }
 
   (open + added).filter(entry => entry.state.note is not none and not entry.is_among(closed))
