@@ -226,6 +226,11 @@ pub spec fn Journal.is_followed_by(self, entry: Frozen<Entry>, author: DeviceId)
   }
 }
 
+// Whether `author` could write this entry next. A settlement says nothing about its site's state.
+pub spec fn Journal.allows(self, entry: Frozen<Entry>, author: DeviceId) -> Bool {
+  entry.state.is_blank() or @is_followed_by(entry, author)
+}
+
 pub fn Journal.append(
   edit self,
   author: DeviceId,

@@ -30,7 +30,7 @@ pub spec fn History.numbers_deletions(self) -> Bool {
   opaque
   every author, written in @by_author {
     every position, entry in written {
-      if entry.state.note is none { is_new_deletion(entry, author, written[..position]) }
+      if entry.state.is_deletion() { is_new_deletion(entry, author, written[..position]) }
     }
   }
 }
@@ -116,7 +116,7 @@ proof fn vouches_for_merger(
 proof fn closed_after_append(history: History, before: Journal, after: Journal, author: DeviceId) {
   require history.explains(before) and after.has_appended(author, before)
   require before.log[author].end() == history.by_author[author].size
-  require before.is_followed_by(after.latest(author), author)
+  require before.allows(after.latest(author), author)
 
   spec latest = after.latest(author)
   spec next = history.with_entry(author, latest)
@@ -174,14 +174,14 @@ pub proof fn after_writing(history: History, before: Journal, after: Journal, au
     and history.numbers_deletions()
     and after.has_appended(author, before)
   require before.log[author].end() == history.by_author[author].size
-  require before.is_followed_by(after.latest(author), author)
+  require before.allows(after.latest(author), author)
 
   spec latest = after.latest(author)
   spec next = history.with_entry(author, latest)
   claim next.numbers_deletions()
-  claim history.has_heard_what_is_held(latest, before)
+  claim latest.state.is_blank() or history.has_heard_what_is_held(latest, before)
 
-  counts_what_is_held(history, before, latest, author)
+  if not latest.state.is_blank() { counts_what_is_held(history, before, latest, author) }
   after_append(history, before, after, author)
   prove next.supports(after.log, latest.site, latest.state)
   prove every id, written in history.by_author {

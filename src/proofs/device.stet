@@ -6,7 +6,7 @@ pub spec fn Device.has_written_since(self, before: Device) -> Bool {
   @knowledge.owner == own
     and @knowledge.orders == before.knowledge.orders
     and @journal.has_appended(own, before.journal)
-    and before.journal.is_followed_by(@journal.latest(own), own)
+    and before.journal.allows(@journal.latest(own), own)
     and every id, row in before.knowledge.holds {
       every author, count in row {
         @knowledge.holds[id][author] == if id == own and author == own { count + 1 } else { count }

@@ -54,7 +54,7 @@ pub proof fn still_explains(earlier: History, later: History) {
 pub proof fn after_append(history: History, before: Journal, after: Journal, author: DeviceId) {
   require history.explains(before) and after.has_appended(author, before)
   require before.log[author].end() == history.by_author[author].size
-  require before.is_followed_by(after.latest(author), author)
+  require before.allows(after.latest(author), author)
 
   claim history.with_entry(author, after.latest(author)).explains(after)
 

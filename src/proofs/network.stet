@@ -155,8 +155,9 @@ proof fn after_write(fleet: Network, id: DeviceId, own: Device) {
   claim is_true_to(written, memory, flash, fleet.air) and written.continues(fleet.written)
   claim every author, entries in written.by_author { saved(flash, author, author) == entries.size }
   claim written.numbers_deletions()
-  claim fleet.written.has_heard_what_is_held(own.journal.latest(id), fleet.memory[id].journal)
-  claim if own.journal.latest(id).state.note is none {
+  claim own.journal.latest(id).state.is_blank()
+    or fleet.written.has_heard_what_is_held(own.journal.latest(id), fleet.memory[id].journal)
+  claim if own.journal.latest(id).state.is_deletion() {
     fleet.written.has_not_heard_of(own.journal.latest(id))
   } by {
     prove every author, entries in fleet.written.by_author {
