@@ -27,6 +27,19 @@ pub fn Entry.is_among(self, counts: [Size]) -> Bool {
   @author < counts.size and @position < counts[@author]
 }
 
+// How many of `author`'s first entries this one closes, if they're notes on its site.
+pub spec fn Entry.reach(self, author: Int) -> Int {
+  max(if author == @author { @closes_own } else { 0 }, @closes_others.get(author) else 0)
+}
+
+pub spec fn Entry.closes(self, note: Frozen<Entry>) -> Bool {
+  note.site == @site and note.position < @reach(note.author)
+}
+
+pub spec fn includes(entries: [Frozen<Entry>], entry: Frozen<Entry>) -> Bool {
+  any other in entries { identical(other, entry) }
+}
+
 pub spec fn Entry.is_note(self, site: Site, author: DeviceId, condition: Str) -> Bool {
   @site == site
     and @state.note is some(note)
@@ -180,7 +193,25 @@ pub fn Journal.conditions(self) -> Map<Site, Note> {
   notes
 }
 
+// Whether the log has this entry among each author's first `counts[author]`.
+pub spec fn Journal.logs(self, entry: Frozen<Entry>, counts: [Size]) -> Bool {
+  any author, run in @log {
+    any at, other in run.entries {
+      author < counts.size and run.start + at < counts[author] and identical(other, entry)
+    }
+  }
+}
+
+// Whether `entry` is open, going by the summary and by the log as far as `counts`.
+pub spec fn Journal.leaves_open(self, counts: [Size], entry: Frozen<Entry>) -> Bool {
+  (@kept.has(entry) or @logs(entry, counts))
+    and entry.state.note is not none
+    and every other: Frozen<Entry> { not (@logs(other, counts) and other.closes(entry)) }
+}
+
 pub fn Journal.open_notes(self) -> OpenNotes {
+  claim every entry: Frozen<Entry> { result.has(entry) == @leaves_open(@held(), entry) }
+
   var open = @kept
   open.fold(@entries_before(@held()))
   open
@@ -188,11 +219,17 @@ pub fn Journal.open_notes(self) -> OpenNotes {
 
 // The same for one site, without the work of folding the others.
 pub fn Journal.open_notes_on(self, site: Site) -> List<Frozen<Entry>> {
+  claim every entry: Frozen<Entry> {
+    includes(result, entry) == (entry.site == site and @leaves_open(@held(), entry))
+  }
+
   open_notes.left_open(@kept.on(site), @entries_before(@held()).filter(entry => entry.site == site))
 }
 
 // What the log has of each author's first `counts[author]` entries.
 fn Journal.entries_before(self, counts: [Size]) -> List<Frozen<Entry>> {
+  claim every entry: Frozen<Entry> { includes(result, entry) == @logs(entry, counts) }
+
   var entries = List<Frozen<Entry>>()
   for author, run in @log {
     if counts[author] > run.start { entries.extend(run.entries[..counts[author] - run.start]) }
@@ -318,6 +355,7 @@ pub fn Journal.trim(edit self, counts: [Size]) {
   }
 
   claim every site: Site { @conditions().get(site) == (old self).conditions().get(site) }
+  claim every entry: Frozen<Entry> { @kept.has(entry) == (old self).leaves_open(counts, entry) }
   claim are_tails(@log, old @log)
   claim every author, run in old @log {
     @log[author].start == max(run.start, counts[author]) and @log[author].end() == run.end()
