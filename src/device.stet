@@ -2,9 +2,9 @@
 // has to save it before sending a message that it has made, as src/network.stet does.
 import ./disputes
 import ./history { History }
-import ./journal { Journal, Run }
+import ./journal { Entry, Journal, Run }
 import ./knowledge { Knowledge, station }
-import ./sites { DeviceId, Site, SiteState }
+import ./sites { DeviceId, Note, Site, SiteState }
 
 part proofs/device
 
@@ -68,9 +68,24 @@ pub fn Device.new(id: DeviceId, devices: Size) -> Device {
 
 pub fn Device.id(self) -> DeviceId { @knowledge.owner }
 
+// Whether the device's latest entry closes just the notes on its site that it held `before`.
+pub spec fn Device.has_closed_all_it_held(self, before: Device) -> Bool {
+  every author, count in before.knowledge.holds[before.knowledge.owner] {
+    @journal.latest(@knowledge.owner).reach(author) == count
+  }
+}
+
+// Whether this is an open note on `site`, and disputed if the device has `reported` there.
+pub spec fn Device.disputes(self, entry: Frozen<Entry>, site: Site, reported: Note?) -> Bool {
+  entry.site == site
+    and @journal.leaves_open(@knowledge.holds[@knowledge.owner], entry)
+    and not disputes.gives_way(entry, reported)
+}
+
 pub fn Device.note(edit self, site: Site, condition: Str, today: Int) {
   claim @has_written_since(old self)
   claim @journal.latest(@id()).is_note(site, @id(), condition)
+  claim @has_closed_all_it_held(old self)
 
   // The writer sees its own note, whatever its clock says and whatever the site's history.
   claim @journal.conditions().get(site) is some(shown) and shown.condition == condition
@@ -82,7 +97,9 @@ pub fn Device.note(edit self, site: Site, condition: Str, today: Int) {
 
 pub fn Device.delete(edit self, site: Site) {
   claim if fails { identical(self, old self) } else { @has_written_since(old self) }
-  claim if succeeds { @journal.latest(@id()).is_deletion(site) }
+  claim if succeeds {
+    @journal.latest(@id()).is_deletion(site) and @has_closed_all_it_held(old self)
+  }
 
   // Any site that the device reports can be deleted, and is then gone.
   claim succeeds == (old @journal).conditions().has(site)
@@ -96,13 +113,53 @@ pub fn Device.delete(edit self, site: Site) {
 
 // Accepts what the device reports on a site, by closing the notes there that it lists as disputed.
 pub fn Device.settle(edit self, site: Site) {
-  disputed = disputes.among(@journal.open_notes_on(site), @journal.state_of(site).note)
-  if disputed.is_empty() { fail Mistake.nothing_to_settle }
+  claim if fails { identical(self, old self) } else { @has_written_since(old self) }
+  claim if succeeds { @journal.latest(@id()).is_settlement(site) }
+  claim any state: SiteState {
+    (old @journal).amounts_to(site, state)
+      and if succeeds {
+        @has_closed_disputes(site, state.note, old self)
+      } else {
+        every entry: Frozen<Entry> { not @disputes(entry, site, state.note) }
+      }
+  }
 
-  // This takes in each writer's earlier notes on the site too, but those are closed already.
-  var closes = List<Size>.filled(@knowledge.devices(), 0)
-  for note in disputed { closes[note.author] = note.position + 1 }
-  @write(site, SiteState {}, closes)
+  state = @journal.state_of(site)
+  disputed = @disputed_on(site, state.note)
+  if disputed.is_empty() { fail Mistake.nothing_to_settle }
+  prove journal.includes(disputed, disputed[0])
+  prove every note in disputed { journal.includes(disputed, note) }
+  @write(site, SiteState {}, counts_through(disputed, @knowledge.devices()))
+  prove @has_closed_disputes(site, state.note, old self)
+}
+
+fn Device.disputed_on(self, site: Site, reported: Note?) -> List<Frozen<Entry>> {
+  claim every entry: Frozen<Entry> {
+    journal.includes(result, entry) == @disputes(entry, site, reported)
+  }
+
+  disputes.among(@journal.open_notes_on(site), reported)
+}
+
+// How many of each author's entries it takes to reach that author's note. They take in the author's
+// earlier notes on the site too, but those are closed already.
+fn counts_through(notes: [Frozen<Entry>], devices: Size) -> List<Size> {
+  claim result.size == devices
+  claim every author, count in result {
+    if count == 0 {
+      every note in notes { note.author != author }
+    } else {
+      any note in notes { note.author == author and count == note.position + 1 }
+    }
+  }
+
+  List.filled_by(devices, author => {
+    if notes.first_where(note => note.author == author) is some(note) {
+      note.position + 1
+    } else {
+      0
+    }
+  })
 }
 
 fn Device.write(edit self, site: Site, take state: SiteState, take closes: List<Size>) {
@@ -264,9 +321,26 @@ pub fn Device.trim(edit self) {
     if written.explains(old @journal) { written.explains(@journal) }
   }
 
+  claim every written: History {
+    if written.is_labeled()
+        and written.explains(old @journal)
+        and (old self).keeps_notes_of(written) {
+      @keeps_notes_of(written)
+    }
+  }
+
   counts = List.filled_by(@knowledge.devices(), author => @knowledge.held_by_all(author))
   @journal.trim(counts)
   proof history.after_trim(old @journal, @journal)
+  prove every written: History {
+    if written.is_labeled()
+        and written.explains(old @journal)
+        and (old self).keeps_notes_of(written) {
+      written.explains_kept(@journal)
+    }
+  } by {
+    history.keeps_after_trim(written, old @journal, @journal, @knowledge, counts)
+  }
 }
 
 // A device that isn't known to hold some of the entries in the log.

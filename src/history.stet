@@ -1,9 +1,10 @@
 // Every entry that the fleet has ever written. No device stores this, and it's never built. It lets
 // a claim say which entries a journal or a message holds, and not just how many.
 import ./journal { Entry, Journal, Run, covers_entries }
+import ./knowledge { Knowledge }
 import ./sites { DeviceId, Note, Site, SiteState }
 
-part proofs/deletions, proofs/history
+part proofs/closing, proofs/deletions, proofs/history
 
 pub spec data History { by_author: List<List<Frozen<Entry>>> }
 
@@ -113,4 +114,19 @@ pub spec fn is_standing(shown: Note?, site: Site, entries: [Frozen<Entry>]) -> B
       shown is some(standing) and standing >= note
     }
   }
+}
+
+// Whether `entry` was written, as one of its author's first `counts[author]` entries.
+pub spec fn History.holds(self, counts: [Size], entry: Frozen<Entry>) -> Bool {
+  entry.author < min(counts.size, @by_author.size)
+    and entry.position < min(counts[entry.author], @by_author[entry.author].size)
+    and identical(entry, @by_author[entry.author][entry.position])
+}
+
+// Whether `entry` is an open note for whoever holds each author's first `counts[author]` entries.
+// This is the rule in NOTES.md, and says nothing of logs or summaries.
+pub spec fn History.is_open(self, counts: [Size], entry: Frozen<Entry>) -> Bool {
+  @holds(counts, entry)
+    and entry.state.note is not none
+    and every other: Frozen<Entry> { not (@holds(counts, other) and other.closes(entry)) }
 }

@@ -89,6 +89,9 @@ pub fn Journal.held(self) -> List<Size> {
   @log.map(run => run.end())
 }
 
+// How many of each author's entries are in the summary.
+pub spec fn Journal.trimmed(self) -> [Size] { @log.map(run => run.start) }
+
 pub fn Journal.log_size(self) -> Int { @log.sum(run => run.entries.size) }
 
 fn state_in(states: Map<Site, SiteState>, site: Site) -> SiteState {
@@ -248,12 +251,15 @@ pub spec fn Journal.latest(self, author: DeviceId) -> Frozen<Entry> {
 // Whether this is `before` with one more entry by `author`.
 pub spec fn Journal.has_appended(self, author: DeviceId, before: Journal) -> Bool {
   identical(@summary, before.summary)
+    and identical(@kept, before.kept)
     and author < @log.size
     and @log.size == before.log.size
     and identical(@log, before.log.with_item_at(author, @log[author]))
     and @log[author].start == before.log[author].start
     and @log[author].entries.size > 0
     and identical(@log[author].entries, before.log[author].entries + [@latest(author)])
+    and @latest(author).author == author
+    and @latest(author).position == before.log[author].end()
 }
 
 // Whether `author` wrote this entry knowing just what the journal says about its site.
@@ -275,6 +281,12 @@ pub fn Journal.append(
   take state: SiteState,
   take closes: List<Size>,
 ) {
+  require author < @log.size and closes.size == @log.size
+
+  claim @has_appended(author, old self)
+  claim @latest(author).site == site and identical(@latest(author).state, old state)
+  claim every other, count in old closes { @latest(author).reach(other) == count }
+
   edit run = @log[author]
   closes_own = replace(edit closes[author], 0)
   closes_others = if run.entries.last() is some(last) and last.closes_others.value == closes {
@@ -308,6 +320,7 @@ pub fn Journal.connects_to(self, runs: [Run]) -> Bool {
 // Whether this is `before` with the entries of `runs` that it lacked.
 pub spec fn Journal.has_added(self, runs: [Run], before: Journal) -> Bool {
   identical(@summary, before.summary)
+    and identical(@kept, before.kept)
     and @log.size == before.log.size
     and before.connects_to(runs)
     and (every author, run in before.log {

@@ -2,10 +2,11 @@
 // these steps in any order, and so lose, delay or repeat a message, or crash a device, at any
 // point.
 import ./device { Device, Message, Refusal }
+import ./disputes
 import ./history { History }
-import ./journal { Run }
+import ./journal { Entry, Run }
 import ./knowledge { Knowledge, station }
-import ./sites { DeviceId, Site }
+import ./sites { DeviceId, Note, Site, SiteState }
 
 part proofs/network
 
@@ -41,6 +42,9 @@ pub type Network {
   claim every method { @written.continues(old @written) }
   claim every id, entries in @written.by_author { saved(@flash, id, id) == entries.size }
 
+  // Every summary keeps just the notes that its entries leave open, and so does every snapshot.
+  claim keeps_open_notes(@written, @memory, @flash, @air)
+
   // This is what it takes to keep those true from one step to the next.
   claim is_consistent(@memory, @flash, @air) and @written.numbers_deletions()
 
@@ -55,6 +59,18 @@ spec fn is_true_to(written: History, memory: [Device], flash: [Device], air: [Me
     and (every own in memory { written.explains(own.journal) })
     and (every own in flash { written.explains(own.journal) })
     and (every message in air { message.body.is_true_to(written) })
+}
+
+spec fn keeps_open_notes(
+  written: History,
+  memory: [Device],
+  flash: [Device],
+  air: [Message],
+) -> Bool {
+  written.is_labeled()
+    and (every own in memory { own.keeps_notes_of(written) })
+    and (every own in flash { own.keeps_notes_of(written) })
+    and (every message in air { message.keeps_notes_of(written) })
 }
 
 // How many of `author`'s entries a device would still hold after a crash.
@@ -116,6 +132,16 @@ pub proof fn report_the_same(fleet: Network, first: DeviceId, second: DeviceId, 
   history.shows_the_same(fleet.written, ours, theirs, site)
 }
 
+// How many of each author's entries a device holds.
+spec fn Network.held(self, id: DeviceId) -> [Size] {
+  if id < @memory.size { @memory[id].knowledge.holds[id] } else { [] }
+}
+
+// Whether a note is open on a device, and doesn't give way to what's `reported` on its site.
+spec fn Network.is_disputed(self, id: DeviceId, note: Frozen<Entry>, reported: Note?) -> Bool {
+  @written.is_open(@held(id), note) and not disputes.gives_way(note, reported)
+}
+
 pub fn Network.new(devices: Size) -> Network {
   require devices > 0
   proved require devices <= max_rangers + 1
@@ -162,9 +188,11 @@ spec fn Network.has_recorded(self, id: DeviceId, before: Network) -> Bool {
 
 pub fn Network.note(edit self, id: DeviceId, site: Site, condition: Str, today: Int) {
   claim @has_recorded(id, old self) and @flash[id].journal.latest(id).is_note(site, id, condition)
+  claim @flash[id].has_closed_all_it_held(old @memory[id])
 
   @memory[id].note(site, condition, today)
   proof after_write(old self, id, @memory[id])
+  proof after_closing(old self, id, @memory[id])
   @flash[id] = @memory[id]
   @written = proof_only(@written.with_entry(id, @flash[id].journal.latest(id)))
 }
@@ -172,7 +200,9 @@ pub fn Network.note(edit self, id: DeviceId, site: Site, condition: Str, today: 
 pub fn Network.delete(edit self, id: DeviceId, site: Site) {
   claim succeeds == (old @memory[id].journal).conditions().has(site)
   claim if succeeds {
-    @has_recorded(id, old self) and @flash[id].journal.latest(id).is_deletion(site)
+    @has_recorded(id, old self)
+      and @flash[id].journal.latest(id).is_deletion(site)
+      and @flash[id].has_closed_all_it_held(old @memory[id])
   }
 
   // So a deletion cancels every note on its site that anyone has written so far.
@@ -182,13 +212,51 @@ pub fn Network.delete(edit self, id: DeviceId, site: Site) {
 
   @memory[id].delete(site)
   proof after_write(old self, id, @memory[id])
+  proof after_closing(old self, id, @memory[id])
   @flash[id] = @memory[id]
   @written = proof_only(@written.with_entry(id, @flash[id].journal.latest(id)))
 }
 
+spec fn Network.has_dispute(self, id: DeviceId, site: Site, reported: Note?) -> Bool {
+  opaque
+  any note: Frozen<Entry> { note.site == site and @is_disputed(id, note, reported) }
+}
+
+// Whether `settlement` closes the disputed ones among a device's open notes on its site, and no
+// other, and no note that the device lacks.
+spec fn Network.is_settled_by(
+  self,
+  settlement: Frozen<Entry>,
+  id: DeviceId,
+  reported: Note?,
+) -> Bool {
+  opaque
+  (every author, count in @held(id) { settlement.reach(author) <= count })
+    and every note: Frozen<Entry> {
+      if @written.is_open(@held(id), note) and note.site == settlement.site {
+        settlement.closes(note) == @is_disputed(id, note, reported)
+      }
+    }
+}
+
 pub fn Network.settle(edit self, id: DeviceId, site: Site) {
+  require id < @memory.size
+
+  // Any device can settle, just when it has a dispute on the site.
+  spec reported = (old @memory[id].journal).conditions().get(site)
+  claim succeeds == (old self).has_dispute(id, site, reported)
+  claim if succeeds {
+    identical(@written, (old @written).with_entry(id, @flash[id].journal.latest(id)))
+      and @flash[id].journal.latest(id).is_settlement(site)
+      and (old self).is_settled_by(@flash[id].journal.latest(id), id, reported)
+  }
+
+  proof before_settling(self, id, site)
+  proof journal.shows_state(@memory[id].journal, site)
   @memory[id].settle(site)
+  proof after_settling(old self, id, @memory[id], site)
   proof after_write(old self, id, @memory[id])
+  proof after_closing(old self, id, @memory[id])
   @flash[id] = @memory[id]
   @written = proof_only(@written.with_entry(id, @flash[id].journal.latest(id)))
 }
@@ -288,6 +356,7 @@ pub fn Network.deliver(edit self, at: Size) -> Bool {
   to = @air[at].to
   @memory[to].receive(@air[at])
   proof after_receive(old @memory[to], @memory[to], @air[at], @flash)
+  proof keeps_after_receive(@written, old @memory[to], @memory[to], @air[at])
 
   // A readmission is saved at once, like any order. The rest can wait until the device speaks.
   if to == station and @memory[station].knowledge.orders != @flash[station].knowledge.orders {

@@ -14,6 +14,36 @@ pub spec fn Device.has_written_since(self, before: Device) -> Bool {
     }
 }
 
+// Whether there was a dispute on `site`, and the latest entry reaches as far as each writer's
+// disputed note there, and no further.
+pub spec fn Device.has_closed_disputes(self, site: Site, reported: Note?, before: Device) -> Bool {
+  opaque
+  latest = @journal.latest(@knowledge.owner)
+  (any note: Frozen<Entry> { before.disputes(note, site, reported) })
+    and every author in 0..@knowledge.devices() {
+      if latest.reach(author) == 0 {
+        every note: Frozen<Entry> {
+          note.author != author or not before.disputes(note, site, reported)
+        }
+      } else {
+        any note: Frozen<Entry> {
+          note.author == author
+            and before.disputes(note, site, reported)
+            and latest.reach(author) == note.position + 1
+        }
+      }
+    }
+}
+
+pub spec fn Device.keeps_notes_of(self, written: History) -> Bool {
+  written.explains_kept(@journal) and written.has_cuts(@knowledge.holds)
+}
+
+pub spec fn Message.keeps_notes_of(self, written: History) -> Bool {
+  written.has_cuts(@knowledge.holds)
+    and (@body is not :snapshot(whole) or written.explains_kept(whole))
+}
+
 pub spec fn Device.has_trimmed_since(self, before: Device) -> Bool {
   identical(@knowledge, before.knowledge) and every id, row in @knowledge.holds {
     every author, run in @journal.log {
@@ -54,6 +84,10 @@ pub spec fn Device.has_received(self, message: Message, before: Device) -> Bool 
         count == max(ours.orders[id], theirs.orders[id])
       }
     })
+    and identical(
+      @journal.kept,
+      if message.body is :snapshot(whole) { whole.kept } else { before.journal.kept },
+    )
     and every author, run in @journal.log {
       run.start
         == if message.body is :snapshot(whole) {

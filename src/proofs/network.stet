@@ -154,6 +154,7 @@ proof fn after_write(fleet: Network, id: DeviceId, own: Device) {
   claim is_consistent(memory, flash, fleet.air)
   claim is_true_to(written, memory, flash, fleet.air) and written.continues(fleet.written)
   claim every author, entries in written.by_author { saved(flash, author, author) == entries.size }
+  claim advances(fleet.flash, flash)
   claim written.numbers_deletions()
   claim own.journal.latest(id).state.is_blank()
     or fleet.written.has_heard_what_is_held(own.journal.latest(id), fleet.memory[id].journal)
@@ -205,4 +206,117 @@ proof fn after_receive(before: Device, after: Device, message: Message, flash: [
 
   claim may_be_saved(after, flash)
   claim if after.knowledge.owner != station { fits(after, flash) }
+}
+
+proof fn after_closing(fleet: Network, id: DeviceId, own: Device) {
+  require id < fleet.memory.size and own.has_written_since(fleet.memory[id])
+
+  spec latest = own.journal.latest(id)
+
+  require latest.state.note is none or latest.reach(id) == latest.position
+  require every author, count in fleet.memory[id].knowledge.holds[id] {
+    latest.reach(author) <= count
+  }
+
+  spec written = fleet.written.with_entry(id, latest)
+  claim keeps_open_notes(
+    written,
+    fleet.memory.with_item_at(id, own),
+    fleet.flash.with_item_at(id, own),
+    fleet.air,
+  )
+
+  after_write(fleet, id, own)
+  prove fits(fleet.memory[id], fleet.flash)
+  prove latest.position == fleet.written.by_author[id].size
+  history.cuts_after_writing(fleet.written, fleet.memory[id].knowledge, own.knowledge, latest)
+  history.keeps_the_same(fleet.written, fleet.memory[id].journal, own.journal)
+  history.still_keeps(fleet.written, written)
+}
+
+proof fn keeps_after_receive(written: History, before: Device, after: Device, message: Message) {
+  require before.keeps_notes_of(written) and message.keeps_notes_of(written)
+  require after.has_received(message, before)
+
+  claim after.keeps_notes_of(written)
+
+  history.cuts_after_learning(written, before.knowledge, message.knowledge, after.knowledge)
+  match message.body {
+    :entries(_) => history.keeps_the_same(written, before.journal, after.journal)
+    :snapshot(whole) => history.keeps_the_same(written, whole, after.journal)
+  }
+}
+
+proof fn leaves_open_as_written(fleet: Network, id: DeviceId) {
+  require id < fleet.memory.size
+
+  spec own = fleet.memory[id]
+  spec held = own.knowledge.holds[id]
+  claim every entry: Frozen<Entry> {
+    own.journal.leaves_open(held, entry) == fleet.written.is_open(held, entry)
+  }
+
+  history.leaves_open_as_written(fleet.written, own.journal, held, held)
+}
+
+proof fn before_settling(fleet: Network, id: DeviceId, site: Site) {
+  require id < fleet.memory.size
+
+  claim every state: SiteState {
+    fleet.has_dispute(id, site, state.note)
+      == any note: Frozen<Entry> { fleet.memory[id].disputes(note, site, state.note) }
+  }
+
+  leaves_open_as_written(fleet, id)
+}
+
+proof fn after_settling(fleet: Network, id: DeviceId, own: Device, site: Site) {
+  require id < fleet.memory.size and own.has_written_since(fleet.memory[id])
+  require own.journal.latest(id).is_settlement(site)
+
+  spec latest = own.journal.latest(id)
+  claim every state: SiteState {
+    if own.has_closed_disputes(site, state.note, fleet.memory[id]) {
+      fleet.has_dispute(id, site, state.note)
+        and fleet.is_settled_by(latest, id, state.note)
+        and every author, count in fleet.held(id) { latest.reach(author) <= count }
+    }
+  } by {
+    before_settling(fleet, id, site)
+    closes_the_disputed(fleet, id, own, site, state.note)
+  }
+}
+
+proof fn closes_the_disputed(
+  fleet: Network,
+  id: DeviceId,
+  own: Device,
+  site: Site,
+  reported: Note?,
+) {
+  require id < fleet.memory.size and own.has_written_since(fleet.memory[id])
+  require own.journal.latest(id).is_settlement(site)
+    and own.has_closed_disputes(site, reported, fleet.memory[id])
+
+  spec held = fleet.held(id)
+  spec latest = own.journal.latest(id)
+  claim fleet.is_settled_by(latest, id, reported)
+
+  leaves_open_as_written(fleet, id)
+  prove every author, count in held { latest.reach(author) <= count }
+  prove every note: Frozen<Entry> {
+    if fleet.written.is_open(held, note) {
+      latest.closes(note) == fleet.memory[id].disputes(note, site, reported)
+    }
+  } by {
+    prove every other: Frozen<Entry> {
+      if fleet.written.is_open(held, other)
+          and other.site == note.site
+          and other.author == note.author {
+        identical(other, note)
+      }
+    } by {
+      history.one_open_note(fleet.written, held, note, other)
+    }
+  }
 }
