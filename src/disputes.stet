@@ -1,10 +1,10 @@
 // Which open notes the warden needs to see.
-import ./journal { Entry, includes }
+import ./journal { Entry, Journal, includes }
 import ./open_notes { OpenNotes }
 import ./sites { Note, Site }
 
 // Whether an open note is disputed, on a device that has `reported` on the same site.
-pub fn is_disputed(note: Note, reported: Note?) -> Bool {
+fn is_disputed(note: Note, reported: Note?) -> Bool {
   standing = reported else return true
   standing.condition != note.condition and standing.day <= note.day
 }
@@ -25,12 +25,12 @@ pub spec fn gives_way(entry: Frozen<Entry>, reported: Note?) -> Bool {
     and (shown.condition == note.condition or shown.day > note.day)
 }
 
-pub spec fn is_in(disputes: Map<Site, List<Frozen<Entry>>>, entry: Frozen<Entry>) -> Bool {
+spec fn is_in(disputes: Map<Site, List<Frozen<Entry>>>, entry: Frozen<Entry>) -> Bool {
   disputes.get(entry.site) is some(notes) and includes(notes, entry)
 }
 
 // The disputed notes on each site that has any, in no particular order.
-pub fn by_site(open: OpenNotes, conditions: Map<Site, Note>) -> Map<Site, List<Frozen<Entry>>> {
+fn by_site(open: OpenNotes, conditions: Map<Site, Note>) -> Map<Site, List<Frozen<Entry>>> {
   // An open note is left out only if the device reports the same condition, or a later day.
   claim every entry: Frozen<Entry> {
     is_in(result, entry) == (open.has(entry) and not gives_way(entry, conditions.get(entry.site)))
@@ -54,4 +54,25 @@ pub fn by_site(open: OpenNotes, conditions: Map<Site, Note>) -> Map<Site, List<F
   }
 
   disputes
+}
+
+// What a device reports, and what it lists as disputed.
+pub data Findings { conditions: Map<Site, Note>, disputed: Map<Site, List<Frozen<Entry>>> }
+
+pub spec fn Findings.lists(self, note: Frozen<Entry>) -> Bool { is_in(@disputed, note) }
+
+pub fn findings(own: Journal) -> Findings {
+  claim identical(result.conditions, own.conditions())
+  claim every counts: List<Size> {
+    every note: Frozen<Entry> {
+      if own.ends_at(counts) {
+        result.lists(note)
+          == (own.leaves_open(counts, note)
+            and not gives_way(note, result.conditions.get(note.site)))
+      }
+    }
+  }
+
+  conditions = own.conditions()
+  Findings { disputed: by_site(own.open_notes(), conditions), conditions }
 }

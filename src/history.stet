@@ -130,3 +130,15 @@ pub spec fn History.is_open(self, counts: [Size], entry: Frozen<Entry>) -> Bool 
     and entry.state.note is not none
     and every other: Frozen<Entry> { not (@holds(counts, other) and other.closes(entry)) }
 }
+
+// Whether every entry between where `ours` and `theirs` end is a settlement.
+pub spec fn History.differ_only_by_settlements(self, ours: [Run], theirs: [Run]) -> Bool {
+  ours.size == theirs.size and every author, written in @by_author {
+    every position, entry in written {
+      if author < ours.size
+          and (position < ours[author].end()) != (position < theirs[author].end()) {
+        entry.is_settlement(entry.site)
+      }
+    }
+  }
+}

@@ -212,8 +212,16 @@ pub spec fn Journal.leaves_open(self, counts: [Size], entry: Frozen<Entry>) -> B
     and every other: Frozen<Entry> { not (@logs(other, counts) and other.closes(entry)) }
 }
 
+pub spec fn Journal.ends_at(self, counts: [Size]) -> Bool {
+  counts.size == @log.size and every author, run in @log { counts[author] == run.end() }
+}
+
 pub fn Journal.open_notes(self) -> OpenNotes {
-  claim every entry: Frozen<Entry> { result.has(entry) == @leaves_open(@held(), entry) }
+  claim every counts: List<Size> {
+    every entry: Frozen<Entry> {
+      if @ends_at(counts) { result.has(entry) == @leaves_open(counts, entry) }
+    }
+  }
 
   var open = @kept
   open.fold(@entries_before(@held()))
@@ -222,8 +230,12 @@ pub fn Journal.open_notes(self) -> OpenNotes {
 
 // The same for one site, without the work of folding the others.
 pub fn Journal.open_notes_on(self, site: Site) -> List<Frozen<Entry>> {
-  claim every entry: Frozen<Entry> {
-    includes(result, entry) == (entry.site == site and @leaves_open(@held(), entry))
+  claim every counts: List<Size> {
+    every entry: Frozen<Entry> {
+      if @ends_at(counts) {
+        includes(result, entry) == (entry.site == site and @leaves_open(counts, entry))
+      }
+    }
   }
 
   open_notes.left_open(@kept.on(site), @entries_before(@held()).filter(entry => entry.site == site))

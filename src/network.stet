@@ -142,6 +142,93 @@ spec fn Network.is_disputed(self, id: DeviceId, note: Frozen<Entry>, reported: N
   @written.is_open(@held(id), note) and not disputes.gives_way(note, reported)
 }
 
+// No note is lost unseen: a device lists each of its open notes, unless it reports the same
+// condition or a later day. It lists nothing else.
+pub proof fn lists_what_is_disputed(fleet: Network, id: DeviceId, note: Frozen<Entry>) {
+  require id < fleet.memory.size
+
+  spec own = fleet.memory[id].journal
+  claim if disputes.findings(own) returns found {
+    found.lists(note) == fleet.is_disputed(id, note, found.conditions.get(note.site))
+  }
+
+  leaves_open_as_written(fleet, id)
+  prove own.ends_at(fleet.held(id))
+}
+
+// Two devices that hold as many of each author's entries list the same disputes.
+pub proof fn list_the_same(fleet: Network, first: DeviceId, second: DeviceId, note: Frozen<Entry>) {
+  require first < fleet.memory.size and second < fleet.memory.size
+  require fleet.held(first) == fleet.held(second)
+
+  claim if disputes.findings(fleet.memory[first].journal) returns ours {
+    if disputes.findings(fleet.memory[second].journal) returns theirs {
+      ours.lists(note) == theirs.lists(note)
+    }
+  }
+
+  report_the_same(fleet, first, second, note.site)
+  lists_what_is_disputed(fleet, first, note)
+  lists_what_is_disputed(fleet, second, note)
+}
+
+// A device never lists a note while it holds an entry that closed it, trimmed or not.
+pub proof fn stays_closed(
+  fleet: Network,
+  id: DeviceId,
+  note: Frozen<Entry>,
+  closer: Frozen<Entry>,
+) {
+  require id < fleet.memory.size
+  require fleet.written.holds(fleet.held(id), closer) and closer.closes(note)
+
+  claim if disputes.findings(fleet.memory[id].journal) returns found { not found.lists(note) }
+
+  lists_what_is_disputed(fleet, id, note)
+}
+
+// A summary keeps no two notes on a site by the same writer.
+pub proof fn keeps_one_each(
+  fleet: Network,
+  id: DeviceId,
+  first: Frozen<Entry>,
+  second: Frozen<Entry>,
+) {
+  require id < fleet.memory.size
+
+  spec own = fleet.memory[id].journal
+
+  require own.kept.has(first) and own.kept.has(second)
+  require first.site == second.site and first.author == second.author
+
+  claim identical(first, second)
+
+  history.one_open_note(fleet.written, own.trimmed(), first, second)
+}
+
+// Two devices report the same if all that only one of them holds is settlements. They may be one
+// device, before and after it writes or receives some.
+pub proof fn settlements_change_no_report(
+  earlier: Network,
+  first: DeviceId,
+  later: Network,
+  second: DeviceId,
+  site: Site,
+) {
+  require first < earlier.memory.size and second < later.memory.size
+  require later.written.continues(earlier.written)
+
+  spec ours = earlier.memory[first].journal
+  spec theirs = later.memory[second].journal
+
+  require later.written.differ_only_by_settlements(ours.log, theirs.log)
+
+  claim ours.conditions().get(site) == theirs.conditions().get(site)
+
+  history.still_explains(earlier.written, later.written)
+  history.shows_the_same(later.written, ours, theirs, site)
+}
+
 pub fn Network.new(devices: Size) -> Network {
   require devices > 0
   proved require devices <= max_rangers + 1

@@ -31,9 +31,9 @@ pub fn status(fleet: Network, names: [Text]) -> Text {
 }
 
 pub fn conditions(fleet: Network, id: DeviceId, names: [Text]) -> Text {
-  own = fleet.memory[id].journal
-  notes = own.conditions()
-  disputed = disputed_line(disputes.by_site(own.open_notes(), notes).keys())
+  found = disputes.findings(fleet.memory[id].journal)
+  notes = found.conditions
+  disputed = disputed_line(found.disputed.keys())
   if notes.is_empty() { return "{names[id]} reports nothing\n{disputed}" }
 
   var rows = List<List<Text>>()
@@ -59,14 +59,13 @@ fn disputed_line(places: [Site]) -> Text {
 }
 
 pub fn disputed_notes(fleet: Network, id: DeviceId, names: [Text]) -> Text {
-  own = fleet.memory[id].journal
-  notes = own.conditions()
-  disputed = disputes.by_site(own.open_notes(), notes)
+  found = disputes.findings(fleet.memory[id].journal)
+  disputed = found.disputed
   if disputed.is_empty() { return "{names[id]} has no disputed notes\n" }
 
   var rows = List<List<Text>>()
   for site in in_order(disputed.keys()) {
-    against: Text = if notes.get(site) is some(reported) {
+    against: Text = if found.conditions.get(site) is some(reported) {
       "against {reported.condition} ({byline(reported, names)})"
     } else {
       "against a deletion"

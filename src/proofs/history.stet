@@ -124,7 +124,7 @@ pub proof fn shows_what_stands(history: History, journal: Journal, site: Site) {
 
 pub proof fn shows_the_same(history: History, ours: Journal, theirs: Journal, site: Site) {
   require history.explains(ours) and history.explains(theirs)
-  require every author, run in ours.log { run.end() == theirs.log[author].end() }
+  require history.differ_only_by_settlements(ours.log, theirs.log)
 
   claim every first: SiteState {
     every second: SiteState {
