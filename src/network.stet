@@ -153,7 +153,6 @@ pub proof fn lists_what_is_disputed(fleet: Network, id: DeviceId, note: Frozen<E
   }
 
   leaves_open_as_written(fleet, id)
-  prove own.ends_at(fleet.held(id))
 }
 
 // Two devices that hold as many of each author's entries list the same disputes.
@@ -202,8 +201,6 @@ pub proof fn keeps_one_each(
   require first.site == second.site and first.author == second.author
 
   claim identical(first, second)
-
-  history.one_open_note(fleet.written, own.trimmed(), first, second)
 }
 
 // Two devices report the same if all that only one of them holds is settlements. They may be one

@@ -47,10 +47,6 @@ proof fn union_is_cut(history: History, first: [Size], second: [Size], both: [Si
   require every author, count in both { count == max(first[author], second[author]) }
 
   claim history.is_cut(both)
-
-  prove every entry: Frozen<Entry> {
-    history.holds(both, entry) == (history.holds(first, entry) or history.holds(second, entry))
-  }
 }
 
 // The summary and the log together leave open what all their entries would.
@@ -70,34 +66,14 @@ pub proof fn leaves_open_as_written(
     journal.leaves_open(counts, entry) == history.is_open(ends, entry)
   }
 
-  spec starts = journal.trimmed()
-  prove history.is_cut(starts)
-  prove every entry: Frozen<Entry> {
-    if journal.logs(entry, counts) {
-      history.holds(ends, entry) and not history.holds(starts, entry)
-    }
-  }
-
-  prove every entry: Frozen<Entry> {
-    if history.holds(ends, entry) and not history.holds(starts, entry) {
-      journal.logs(entry, counts)
-    }
-  } by {
-    spec run = journal.log[entry.author]
-    prove identical(run.entries[entry.position - run.start], entry)
-  }
-
-  prove every entry: Frozen<Entry> {
-    history.holds(ends, entry) == (history.holds(starts, entry) or journal.logs(entry, counts))
-  }
-
+  // The summary has forgotten what its entries closed, but none of them closed a note in the log.
   prove every entry: Frozen<Entry> {
     every other: Frozen<Entry> {
-      not (journal.logs(entry, counts) and history.holds(starts, other) and other.closes(entry))
+      not (journal.logs(entry, counts)
+        and history.holds(journal.trimmed(), other)
+        and other.closes(entry))
     }
   }
-
-  prove every entry: Frozen<Entry> { journal.kept.has(entry) == history.is_open(starts, entry) }
 }
 
 pub proof fn keeps_after_trim(
@@ -123,19 +99,8 @@ pub proof fn keeps_after_trim(
     every author, count in counts {
       if history.holds(counts, entry) { entry.reach(author) <= count }
     }
-  } by {
-    prove every device, row in table.holds {
-      if history.holds(counts, entry) and table.is_active(device) {
-        entry.reach(author) <= row[author]
-      }
-    } by {
-      prove history.is_cut(row) and history.holds(row, entry)
-    }
   }
 
-  prove history.is_cut(counts)
-
-  union_is_cut(history, before.trimmed(), counts, after.trimmed())
   leaves_open_as_written(history, before, counts, after.trimmed())
 }
 
@@ -168,27 +133,16 @@ pub proof fn cuts_after_learning(
   }
 }
 
-proof fn still_cut(earlier: History, later: History, counts: [Size]) {
-  require later.continues(earlier) and earlier.is_cut(counts)
-
-  claim later.is_cut(counts)
-  claim every entry: Frozen<Entry> { later.holds(counts, entry) == earlier.holds(counts, entry) }
-}
-
 // What others write later doesn't concern a summary or a table.
 pub proof fn still_keeps(earlier: History, later: History) {
   require later.continues(earlier)
 
   claim every journal: Journal {
     if earlier.explains_kept(journal) { later.explains_kept(journal) }
-  } by {
-    still_cut(earlier, later, journal.trimmed())
   }
 
   claim every table: Knowledge {
     if earlier.has_cuts(table.holds) { later.has_cuts(table.holds) }
-  } by {
-    prove every row in table.holds { later.is_cut(row) } by { still_cut(earlier, later, row) }
   }
 }
 
@@ -198,8 +152,6 @@ pub proof fn keeps_the_same(history: History, before: Journal, after: Journal) {
   require every author, run in before.log { after.log[author].start == run.start }
 
   claim history.explains_kept(after)
-
-  prove identical(after.trimmed(), before.trimmed())
 }
 
 pub proof fn cuts_after_writing(
@@ -224,19 +176,6 @@ pub proof fn cuts_after_writing(
 
   spec next = history.with_entry(own, entry)
   claim next.is_labeled() and next.has_cuts(after.holds)
-
-  prove every id, row in after.holds { next.is_cut(row) } by {
-    still_cut(history, next, before.holds[id])
-    if id == own {
-      prove every other: Frozen<Entry> {
-        if next.holds(row, other) {
-          identical(other, entry) or next.holds(before.holds[id], other)
-        }
-      }
-    } else {
-      prove identical(row, before.holds[id])
-    }
-  }
 }
 
 pub proof fn one_open_note(
@@ -251,6 +190,4 @@ pub proof fn one_open_note(
   require first.site == second.site and first.author == second.author
 
   claim identical(first, second)
-
-  prove not first.closes(second) and not second.closes(first)
 }

@@ -122,7 +122,6 @@ proof fn closed_after_append(history: History, before: Journal, after: Journal, 
   spec next = history.with_entry(author, latest)
   claim next.is_closed(after.log)
 
-  prove identical(next.by_author[author][before.log[author].end()], latest)
   prove every seen: SiteState {
     if before.amounts_to(latest.site, seen) and latest.state.follows(seen, author) {
       next.supports(after.log, latest.site, latest.state)

@@ -67,12 +67,5 @@ pub proof fn shows_latest(before: Journal, after: Journal, author: DeviceId, see
 pub proof fn shows_state(journal: Journal, site: Site) {
   claim every state: SiteState {
     if journal.amounts_to(site, state) { journal.conditions().get(site) == state.note }
-  } by {
-    prove every other: SiteState {
-      if journal.amounts_to(site, other) { other.note == state.note }
-    } by {
-      prove state.covers(state) and other.covers(other)
-      sites.same_note(other, state)
-    }
   }
 }

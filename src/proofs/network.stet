@@ -226,9 +226,6 @@ proof fn after_closing(fleet: Network, id: DeviceId, own: Device) {
     fleet.air,
   )
 
-  after_write(fleet, id, own)
-  prove fits(fleet.memory[id], fleet.flash)
-  prove latest.position == fleet.written.by_author[id].size
   history.cuts_after_writing(fleet.written, fleet.memory[id].knowledge, own.knowledge, latest)
   history.keeps_the_same(fleet.written, fleet.memory[id].journal, own.journal)
   history.still_keeps(fleet.written, written)
