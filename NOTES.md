@@ -37,6 +37,7 @@ None.
   Any device can settle, even a retired one. It's one entry, and settlements that cross all count.
 - Disputes are listed by kind (fences first, as in a report), then site, then writer in the order
   named. A season ends with the station's list, and its warden settles nothing.
+- A count of disputed notes has commas from 1,000 up, as a handover's count of entries does.
 - A device saves when it writes or gives an order, and on its turn to speak, even if it then won't.
   A crash loses what it has received since, which may be the news of a retirement.
 - A ranger who knows that a device is retired won't sync with it. One who hasn't heard yet still

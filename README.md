@@ -4,7 +4,7 @@ Rangers note the condition of waterholes and fences on handhelds that sync whene
 Each device keeps a table of who holds what, learned partly secondhand, and folds the entries that
 every active device holds into a summary with one line for each site. The station can retire a lost
 device, so that nobody waits for it. If it's found, it hands its unshared notes to the station and
-rejoins from a snapshot.
+rejoins from a snapshot. Notes that cross are shown as disputed until somebody settles them.
 
 This project has the rules that each device follows, a simulated network, and a command to drive it.
 
@@ -25,6 +25,8 @@ its options. It shows the size of each log, and who is holding up the station's 
      32        7    55   59     59        15       54  selma 7                 johannes is retired
      35        9     8   11     11        15        9  anna 9
 
+It ends with the station's disputed notes, since its warden settles nothing.
+
 `run` follows a script, with one step on each line. A line that starts with `#` is a comment.
 
 | Step | What it does |
@@ -33,21 +35,62 @@ its options. It shows the size of each log, and who is holding up the station's 
 | `day N` | Sets the clocks, which start at day 1. |
 | `note DEVICE waterhole SITE CONDITION...` | Notes a condition, in any words. `fence` works the same way. |
 | `delete DEVICE waterhole SITE` | Deletes a site that the device has a note on. |
+| `settle DEVICE waterhole SITE` | Accepts what the device reports on a site where it has a dispute. |
 | `meet A B` | A and B sync. They send messages in turn, starting with A, or with B if A won't speak. |
 | `meet A B break N` | The link fails once N messages have arrived. |
 | `meet A B crash N` | Whoever takes message N crashes on reading it. One that's turned away doesn't count. |
 | `crash DEVICE` | The device restarts from what it last saved. |
 | `retire DEVICE` | The station writes the device off. The order spreads as devices meet. |
 | `status` | Shows each log's size, and whom each device is waiting for, on how many entries. |
-| `report DEVICE` | Shows the conditions that the device reports. |
+| `report DEVICE` | Shows the conditions that the device reports, and names any disputed sites. |
+| `disputes DEVICE` | Lists the device's disputed notes. |
 
 A wrong option or script exits with 2, and prints only the mistake. Lost output exits with 3.
 
-Ten years of 5 rangers take under a second, and a season of 200 takes 15 seconds and 200 MB. Memory
+Ten years of 5 rangers take under a second, and a season of 200 takes 10 seconds and 210 MB. Memory
 grows with the cube of the fleet, so there can be at most 500 rangers, who take 2 GB. Each save
 copies the device's whole log and summary, so a run slows as they grow. Ten years with a lost device
-that's never retired take 2 seconds, twenty take 12, and noting and syncing 10,000 different sites
-takes 12.
+that's never retired take a second, twenty take 5, and noting and syncing 10,000 different sites
+takes 8.
+
+## Disputes
+
+A note is *open* on a device until that device holds a note or deletion on the same site whose
+writer already held it, or a settlement that closed it. An open note is *disputed* if the device
+reports nothing on its site, or reports a different condition whose day isn't later. Here Ben's note
+on the boma crosses Anna's deletion, and they disagree about the north fence on the same day:
+
+    rangers anna ben
+    note anna fence boma sagging
+    meet anna ben
+    day 2
+    note ben fence boma down
+    delete anna fence boma
+    day 3
+    note anna fence north cut
+    note ben fence north intact
+    meet anna ben
+    meet ben station
+    report station
+    disputes station
+
+After the contacts, that prints:
+
+    station reports:
+    fence  north  intact  ben, day 3
+    disputed: fence boma, fence north
+
+    station has 2 disputed notes:
+    fence  boma   down  ben, day 2   against a deletion
+    fence  north  cut   anna, day 3  against intact (ben, day 3)
+
+`settle station fence boma` accepts the deletion. To side with Anna about the north fence, write her
+note again: `note station fence north cut`. Either is one entry, which spreads as devices meet.
+
+A settlement closes only the notes that its device lists on that site at that moment. A note that
+arrives later can still be disputed, and so can one that gave way to a note which is then replaced
+or cancelled. Disputes don't hold up trimming: for each site, the summary keeps at most one open
+note by each device.
 
 ## What's proved
 
@@ -72,6 +115,19 @@ These hold however messages are lost, delayed, repeated or reordered, and whenev
   held every deletion of that site that it holds. If there's no such note, it reports nothing. So
   neither a handover nor a snapshot revives a deleted site, whichever side made the deletion.
 - Two devices that hold the same entries report the same.
+
+**Disputes**
+- A note or a deletion closes just the notes on its site that its writer held.
+- No note is lost unseen. A device lists each of its open notes, unless it reports the same
+  condition or a later day on that site, and it lists no other note.
+- Two devices that hold the same entries list the same notes, whatever was trimmed, and whether or
+  not they rejoined from a snapshot.
+- Any device can settle a site where it has a dispute, and no other site. The settlement is saved at
+  once. Of the device's open notes it closes just the disputed ones on that site, and it closes no
+  note that the device lacks.
+- Holding a settlement never changes the conditions that a device reports, and a device never lists
+  a note while it holds what closed it.
+- A summary never keeps two different notes on a site by the same writer.
 
 **Retiring and rejoining**
 - Only an order retires a device, and only the one that it names. No message, crash or note does.
@@ -98,9 +154,11 @@ checked at run time.
 
 Random histories are compared, step by step, with two models that never trim or merge. One drives
 the network a message at a time, with late and repeated messages. The other follows a script's own
-lines, and predicts every character that a contact, `status` and `report` print. They check:
+lines, and predicts every character that a contact, `status`, `report` and `disputes` print. They
+check:
 
 - which day a note gets, and which of two crossed notes is the later
+- the order of disputed notes, and that none is listed or kept twice
 - what a crash loses, and that a device trims as soon as it can, even as it restarts
 - who is blocking, on how many entries, and how many entries a device hands over
 - that once all have met the station three times, they are active, agree and have empty logs
@@ -111,7 +169,8 @@ its script. Wrong scripts and options are tested by examples.
 ## Where things are
 
 In src/, `device` has the rules, and is built from `sites` (merging notes), `journal` (the log and
-summary) and `knowledge` (the table). `network` adds flash, crashes and messages in the air, and has
-the claims about the whole fleet. They speak of `history`, a record of every entry that exists only
-in proofs. The rest drives it. src/proofs/ has the lemmas, and proofs/found/ the searches that
-`stet prove` saved. NOTES.md has the decisions that the spec left open.
+summary), `open_notes` and `disputes`, and `knowledge` (the table). `network` adds flash, crashes
+and messages in the air, and has the claims about the whole fleet. They speak of `history`, a record
+of every entry that exists only in proofs. The rest drives it. src/proofs/ has the lemmas, and
+proofs/found/ the searches that `stet prove` saved. NOTES.md has the decisions that the spec left
+open.
