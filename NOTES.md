@@ -1,7 +1,11 @@
 # Notes
 
 ## Open questions
-None.
+- Should a tally list every condition, however many a site has had? The ticket for `tally` asks for
+  a row for each. But a condition is any words, so a summary would grow with each newly worded note,
+  which rule 10 forbids. Rule 10 is kept: a site has at most 300 rows, and its other notes are
+  counted together. That's more rows than an ordinary season has notes, but the number is our choice
+  (`max_conditions` in src/tally.stet). To list them all, the owner would have to relax rule 10.
 
 ## Rules that must always hold
 1. An entry leaves a log only when every active device is known to hold it.
@@ -19,6 +23,10 @@ None.
    never disputed again while the device holds what closed it.
 10. Disputes never hold up trimming. What a summary keeps for a site may grow with the fleet, but
     never with the number of entries written.
+11. Each note is counted once, however often it was sent, and whatever crashed. A tally's heading
+    gives the number of notes that the device holds, and every count shown is exact.
+12. Devices that hold the same entries print the same tally under their own names, whatever was
+    trimmed, and whether or not they rejoined from a snapshot.
 
 ## Other rules
 - The fleet is fixed from the start. The station can write notes too, and can't be retired.
@@ -37,7 +45,13 @@ None.
   Any device can settle, even a retired one. It's one entry, and settlements that cross all count.
 - Disputes are listed by kind (fences first, as in a report), then site, then writer in the order
   named. A season ends with the station's list, and its warden settles nothing.
-- A count of disputed notes has commas from 1,000 up, as a handover's count of entries does.
+- A tally counts a note even if it was replaced, cancelled or settled, and a deleted site keeps its
+  rows. Deletions and settlements aren't counted. Any device can tally, and that changes nothing.
+- A tally's sites come in a report's order. Within a site the highest count comes first, and equal
+  counts go by condition, ordered as sites' names are. Conditions are compared exactly.
+- A site with more than 300 different conditions has rows for the 300 shortest, by bytes and then in
+  the order of names. A line below the table says how many of its notes aren't listed.
+- A count of notes, disputed or tallied, has commas from 1,000 up, as a handover's count does.
 - A device saves when it writes or gives an order, and on its turn to speak, even if it then won't.
   A crash loses what it has received since, which may be the news of a retirement.
 - A ranger who knows that a device is retired won't sync with it. One who hasn't heard yet still
