@@ -1,0 +1,57 @@
+// How often each condition was noted on each site. Notes can be counted in any order, with the same
+// result, which is what lets a device count part of its log early.
+import ./journal { Entry }
+import ./sites { Site }
+
+// A condition is any words, and a site's summary mustn't grow with the entries written (rule 10 in
+// NOTES.md). So only this many have a count of their own. An ordinary season has fewer notes in
+// all.
+pub const max_conditions = 300
+
+pub data Row { condition: Frozen<Text>, notes: Int }
+
+// The shortest conditions keep their rows. The choice can't depend on how often or when one was
+// noted: a condition that lost its row could then win it back, without its earlier count.
+fn comes_before(condition: Str, other: Str) -> Bool {
+  (condition.size, condition) < (other.size, other)
+}
+
+pub data SiteTally {
+  notes: Int = 0,        // Including those whose conditions have no row.
+  rows: List<Row> = [],  // Ordered by `comes_before`.
+}
+
+fn SiteTally.add(edit self, condition: Str) {
+  @notes += 1
+  at = @rows.partition_point(row => comes_before(row.condition.value, condition))
+  if at < @rows.size and @rows[at].condition.value == condition {
+    @rows[at].notes += 1
+  } else if at < max_conditions {
+    @rows.truncate(max_conditions - 1)
+    @rows.insert(at, Row { condition: Frozen.of(condition), notes: 1 })
+  }
+}
+
+// Both levels are frozen, so a save copies nothing, and a fold leaves other sites' rows shared.
+pub type Tally {
+  pub readonly notes: Int = 0,
+  pub readonly by_site: Frozen<Map<Site, Frozen<SiteTally>>>,
+}
+
+pub fn Tally.new() -> Tally { Tally { by_site: Frozen.of(Map()) } }
+
+// Counts the notes among these entries.
+pub fn Tally.fold(edit self, entries: [Frozen<Entry>]) {
+  for entry in entries {
+    if entry.state.note is some(note) { @add(entry.site, note.condition) }
+  }
+}
+
+fn Tally.add(edit self, site: Site, condition: Str) {
+  @notes += 1
+  @by_site.edit_value(by_site => {
+    by_site
+      .get_or_insert_by(site, () => Frozen.of(SiteTally {}))
+      .edit_value(counted => counted.add(condition))
+  })
+}
