@@ -3,6 +3,7 @@
 // says exactly what a journal holds.
 import ./open_notes { OpenNotes }
 import ./sites { DeviceId, Note, Site, SiteState }
+import ./tally { Tally }
 
 part proofs/journal
 
@@ -76,6 +77,7 @@ pub type Journal {
   pub readonly summary: Map<Site, SiteState> = Map(),
   // The trimmed notes that no trimmed entry closes.
   pub readonly kept: OpenNotes = OpenNotes.new(),
+  pub readonly counted: Tally = Tally.new(),  // Of the trimmed notes.
   pub readonly log: List<Run>,  // One run for each author. What came before it is in the summary.
 }
 
@@ -241,6 +243,13 @@ pub fn Journal.open_notes_on(self, site: Site) -> List<Frozen<Entry>> {
   open_notes.left_open(@kept.on(site), @entries_before(@held()).filter(entry => entry.site == site))
 }
 
+// A note is either in the log or already counted, and never both.
+pub fn Journal.tally(self) -> Tally {
+  var counted = @counted
+  counted.fold(@entries_before(@held()))
+  counted
+}
+
 // What the log has of each author's first `counts[author]` entries.
 fn Journal.entries_before(self, counts: [Size]) -> List<Frozen<Entry>> {
   claim every entry: Frozen<Entry> { includes(result, entry) == @logs(entry, counts) }
@@ -386,7 +395,9 @@ pub fn Journal.trim(edit self, counts: [Size]) {
     @log[author].start == max(run.start, counts[author]) and @log[author].end() == run.end()
   }
 
-  @kept.fold(@entries_before(counts))
+  leaving = @entries_before(counts)
+  @kept.fold(leaving)
+  @counted.fold(leaving)
   for author, count in counts {
     invariant are_tails(@log, old @log)
     invariant every other, run in old @log {

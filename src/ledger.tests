@@ -49,6 +49,18 @@ pub fn Ledger.notes(self, positions: [Int]) -> List<Note> {
   positions.filter_map(at => @entries[at].note)
 }
 
+// How many of the notes on a site have each condition, with no limit on the conditions.
+pub fn Ledger.times_noted(self, held: Set<Int>, site: Site) -> Map<Text, Int> {
+  var times = Map<Text, Int>()
+  for at in held {
+    if @entries[at].site == site and @entries[at].note is some(note) {
+      times.increment(note.condition)
+    }
+  }
+
+  times
+}
+
 // Returns the new entry's position. With no condition, it's a deletion.
 pub fn Ledger.write(
   edit self,

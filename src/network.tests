@@ -120,10 +120,16 @@ fn Trial.check(self) {
   for id, own in @network.memory {
     expect own.journal.held() == @model.counts(@model.memory[id])
     conditions = own.journal.conditions()
+    counted = own.journal.tally()
+    expect counted.notes == @model.ledger.notes(@model.memory[id].keys()).size
     for site in places {
       expect conditions.get(site) == @model.ledger.standing(@model.memory[id], site)
       expect own.journal.open_notes().on(site).filter_map(entry => entry.state.note).sorted()
         == @model.ledger.notes(@model.ledger.open(@model.memory[id], site)).sorted()
+
+      rows = counted.by_site.get(site)?.rows else []
+      expect Map.of(rows, row => (row.condition.value, row.notes))
+        == @model.ledger.times_noted(@model.memory[id], site)
 
       // However much has been written, the summary keeps at most one note by each device.
       kept = own.journal.kept.on(site)

@@ -191,3 +191,33 @@ pub fn PlainFleet.disputes(self, id: Int) -> Text {
 
   "{@names[id]} has {heading}\n{unicode.format_table(rows, [])}\n"
 }
+
+pub fn PlainFleet.tally(self, id: Int) -> Text {
+  var rows = List<(Text, Text, Int, Text)>(), unlisted = List<(Text, Text, Int)>()
+  for site in Set.of(@ledger.entries.map(entry => entry.site)) {
+    times = @ledger.times_noted(@held(id), site)
+    var others = 0
+    for rank, condition in times.keys().sorted().sorted_by(condition => condition.size) {
+      if rank < 300 {
+        rows.push((site.kind.name, site.name, -times[condition], condition))
+      } else {
+        others += times[condition]
+      }
+    }
+
+    if others > 0 { unlisted.push((site.kind.name, site.name, others)) }
+  }
+
+  notes = @ledger.notes(@held(id).keys()).size
+  heading: Text = if notes == 0 { "no notes" } else { "{notes.with_noun("note")}:" }
+  cells: List<List<Text>> = rows.sorted().map(((kind, name, minus_count, condition)) => {
+    [kind, name, condition, (-minus_count).with_noun("note")]
+  })
+
+  var text = "{@names[id]} has counted {heading}\n{unicode.format_table(cells, [])}"
+  for (kind, name, others) in unlisted.sorted() {
+    text.add("not listed: {others.with_noun("more note")} on {kind} {name}\n")
+  }
+
+  "{text}\n"
+}

@@ -64,6 +64,7 @@ fn run_line(edit world: Simulation, words: [Str]) -> Text {
     ["report", name] => "{view.conditions(world.fleet, id_of(name, world.names), world.names)}\n"
     ["disputes", name] =>
       "{view.disputed_notes(world.fleet, id_of(name, world.names), world.names)}\n"
+    ["tally", name] => "{view.tally(world.fleet, id_of(name, world.names), world.names)}\n"
     else => {
       outcome = world.apply(parse_step(words, world.names)) else return ""
       "{words[1]} meets {words[2]}: {view.outcome(outcome, world.names)}\n"
@@ -113,7 +114,8 @@ table usage(step: Str) -> Str {
   "status"   => "expected: status"
   "report"   => "expected: report DEVICE"
   "disputes" => "expected: disputes DEVICE"
-  else       => "expected day, note, delete, settle, meet, crash, retire, status, report or disputes"
+  "tally"    => "expected: tally DEVICE"
+  else       => "expected day, note, delete, settle, meet, crash, retire, status, report, disputes or tally"
 }
 
 fn id_of(name: Str, names: [Text]) -> DeviceId {

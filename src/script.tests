@@ -26,6 +26,13 @@ expect problem_with("settle anna fence north") == "that device has no dispute on
 expect problem_with("settle anna fence") == "expected: settle DEVICE waterhole|fence SITE"
 expect problem_with("disputes") == "expected: disputes DEVICE"
 expect problem_with("disputes cy") == "there's no device called cy"
+expect problem_with("tally") == "expected: tally DEVICE"
+expect problem_with("note anna fence north cut\ntally anna fence north") == "expected: tally DEVICE"
+expect problem_with("tally cy") == "there's no device called cy"
+
+expect problem_with("fly")
+  == "expected day, note, delete, settle, meet, crash, retire, status, report, disputes or tally"
+
 expect problem_with("meet anna ben break") == usage("meet")
 expect run("rangers an\u{7}na") fails BadLine { problem: "a name has a control character", .. }
 expect problem_with("retire station") == "the station can't be retired"
@@ -131,7 +138,7 @@ test "a step is written as the line that it was read from" {
 
 const vocabulary: List<Text> = [
   "rangers", "day", "note", "delete", "meet", "crash", "break", "retire", "status", "report",
-  "disputes", "settle", "station", "anna", "ben", "fence", "0", "1", "#",
+  "disputes", "settle", "tally", "station", "anna", "ben", "fence", "0", "1", "#",
 ]
 
 test "any jumble of words is run or refused" (lines: List<List<u8>>) {
@@ -214,6 +221,7 @@ fn Trial.check(edit self) {
   for id in 0..@devices {
     expect @run("report {everyone[id]}") == @model.report(id)
     expect @run("disputes {everyone[id]}") == @model.disputes(id)
+    expect @run("tally {everyone[id]}") == @model.tally(id)
   }
 }
 
@@ -251,4 +259,25 @@ test "any script prints what the model does, and then settles" (seed: Int, devic
 
 test "so does a long one, in which devices rejoin many times" {
   expect run_trial(each(0..3), 4, 500) >= 10
+}
+
+test "and so does one whose sites have more conditions than a tally lists" {
+  var rng = random.new(each(0..3)), trial = Trial.new(3)
+  for _ in 0..10 {
+    for _ in 0..100 {
+      id = rng.below(3)
+      site = places[rng.below(2)]
+      condition = "level {rng.below(700)}"
+      expect trial.run("note {everyone[id]} {site.kind.name} {site.name} {condition}") == ""
+      trial.model.write(id, site, condition)
+      if rng.below(5) == 0 { trial.step(edit rng) }
+    }
+
+    for id in 0..3 {
+      expect trial.run("tally {everyone[id]}") == trial.model.tally(id)
+    }
+  }
+
+  trial.check_settles()
+  expect trial.comebacks > 0 and trial.run("tally station").count("not listed: ") == 2
 }

@@ -81,6 +81,29 @@ pub fn disputed_notes(fleet: Network, id: DeviceId, names: [Text]) -> Text {
   "{names[id]} has {rows.size.with_noun("disputed note")}:\n{unicode.format_table(rows, [])}"
 }
 
+pub fn tally(fleet: Network, id: DeviceId, names: [Text]) -> Text {
+  counted = fleet.memory[id].journal.tally()
+  if counted.notes == 0 { return "{names[id]} has counted no notes\n" }
+
+  var rows = List<List<Text>>(), footnotes = List<List<Text>>()
+  for site in in_order(counted.by_site.keys()) {
+    here = counted.by_site[site]
+    for row in here.rows.sorted_by(row => (-row.notes, row.condition.value[..])) {
+      rows.push([site.kind.name, site.name, row.condition.value, row.notes.with_noun("note")])
+    }
+
+    unlisted = here.notes - here.rows.sum(row => row.notes)
+    if unlisted > 0 {
+      footnotes.push([
+        "not listed: {unlisted.with_noun("more note")} on {site.kind.name} {site.name}",
+      ])
+    }
+  }
+
+  heading = "{names[id]} has counted {counted.notes.with_noun("note")}:"
+  "{heading}\n{unicode.format_table(rows, [])}{unicode.format_table(footnotes, [])}"
+}
+
 pub fn outcome(contact: Outcome, names: [Text]) -> Text {
   messages = contact.messages.with_noun("message", "messages")
   ending = match contact.ending {
