@@ -88,7 +88,7 @@ pub fn Device.note(edit self, site: Site, condition: Str, today: Int) {
   claim @has_closed_all_it_held(old self)
 
   // The writer sees its own note, whatever its clock says and whatever the site's history.
-  claim @journal.conditions().get(site) is some(shown) and shown.condition == condition
+  claim @journal.conditions().get(site) is some(shown) and shown.condition.value == condition
 
   state = @journal.state_of(site)
   @write(site, state.noted(@id(), today, condition), @journal.held())

@@ -24,7 +24,7 @@ fn Fleet.meet(edit self, first: DeviceId, second: DeviceId) {
 fn Fleet.log_sizes(self) -> List<Int> { @devices.map(device => device.journal.log_size()) }
 
 fn Fleet.conditions(self, site: Site) -> List<Text> {
-  @devices.map(device => device.journal.conditions().get(site)?.condition else "-")
+  @devices.map(device => device.journal.conditions().get(site)?.condition.value else "-")
 }
 
 test "an entry stays in a log until that device has heard that everyone holds it" {

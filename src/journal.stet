@@ -45,7 +45,7 @@ pub spec fn Entry.is_note(self, site: Site, author: DeviceId, condition: Str) ->
   @site == site
     and @state.note is some(note)
     and note.author == author
-    and note.condition == condition
+    and note.condition.value == condition
 }
 
 pub spec fn Entry.is_deletion(self, site: Site) -> Bool { @site == site and @state.is_deletion() }

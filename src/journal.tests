@@ -25,7 +25,7 @@ test "the conditions are the same however much is trimmed" {
   journal.trim(counts)
   expect journal.log_size() == 4 - counts.sum()
   expect journal.conditions().keys() == [okau]
-  expect journal.conditions()[okau].condition == "low"
+  expect journal.conditions()[okau].condition.value == "low"
 }
 
 test "the summary has one line for each site, however many entries went into it" {
@@ -44,7 +44,10 @@ test "notes that crossed stay open, trimmed or not, until a writer has held them
   journal.add(other.log)
   counts: [Size; 2] = [each(0..2), each(0..3)]
   journal.trim(counts)
-  expect journal.open_notes().on(north).filter_map(entry => entry.state.note?.condition).sorted()
+  expect journal.open_notes()
+      .on(north)
+      .filter_map(entry => entry.state.note?.condition.value)
+      .sorted()
     == ["cut", "down"]
 
   journal.delete(0, north)

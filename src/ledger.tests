@@ -54,7 +54,7 @@ pub fn Ledger.times_noted(self, held: Set<Int>, site: Site) -> Map<Text, Int> {
   var times = Map<Text, Int>()
   for at in held {
     if @entries[at].site == site and @entries[at].note is some(note) {
-      times.increment(note.condition)
+      times.increment(note.condition.value)
     }
   }
 
@@ -73,7 +73,7 @@ pub fn Ledger.write(
   replaced = @standing(seen, site)
   day = max(today, replaced?.day else today)
   revision = (replaced?.revision else -1) + 1
-  note = condition.map(words => Note { day, revision, author, condition: words })
+  note = condition.map(words => Note { day, revision, author, condition: Frozen.of(words) })
   @entries.push(Written { author, site, seen, note })
   @entries.size - 1
 }

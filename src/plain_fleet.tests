@@ -154,7 +154,12 @@ pub fn PlainFleet.report(self, id: Int) -> Text {
   var rows = List<List<Text>>()
   for site in Set.of(@ledger.entries.map(entry => entry.site)) {
     note = @ledger.standing(@held(id), site) else continue
-    rows.push([site.kind.name, site.name, note.condition, "{@names[note.author]}, day {note.day}"])
+    rows.push([
+      site.kind.name,
+      site.name,
+      note.condition.value,
+      "{@names[note.author]}, day {note.day}",
+    ])
   }
 
   var labels = List<Text>()
@@ -173,7 +178,7 @@ fn PlainFleet.dispute_rows(self, id: Int) -> List<List<Text>> {
     }
 
     for note in @ledger.notes(@ledger.disputed(@held(id), site)) {
-      cells: List<Text> = [note.condition, "{@names[note.author]}, day {note.day}", against]
+      cells: List<Text> = [note.condition.value, "{@names[note.author]}, day {note.day}", against]
       rows.push((site.kind.name, site.name, note.author, cells))
     }
   }

@@ -12,7 +12,7 @@ pub data Note {
   day: Int,
   revision: Int,  // One more than that of the note which this one replaced.
   author: DeviceId,
-  condition: Text,
+  condition: Frozen<Text>,  // Every summary and tally that has these words shares them.
 }
 
 Note is Ordered
@@ -91,7 +91,7 @@ fn all_deletions(ours: SiteState, theirs: SiteState) -> Map<DeviceId, Size> {
 
 // A new note replaces the one that its author saw, even if the author's clock is behind.
 pub fn SiteState.noted(self, author: DeviceId, today: Int, condition: Str) -> SiteState {
-  claim @merged(result).note is some(note) and note.condition == condition
+  claim @merged(result).note is some(note) and note.condition.value == condition
 
   (day, revision) = if @note is some(seen) {
     (max(today, seen.day), seen.revision + 1)
@@ -99,7 +99,10 @@ pub fn SiteState.noted(self, author: DeviceId, today: Int, condition: Str) -> Si
     (today, 0)
   }
 
-  SiteState { deletions: @deletions, note: Note { day, revision, author, condition } }
+  SiteState {
+    deletions: @deletions,
+    note: Note { day, revision, author, condition: Frozen.of(condition) },
+  }
 }
 
 pub fn SiteState.deleted(self, author: DeviceId) -> SiteState {

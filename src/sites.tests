@@ -2,7 +2,7 @@ const blank = SiteState {}
 
 fn condition_after(a: SiteState, b: SiteState) -> Text? {
   expect a.merged(b).note == b.merged(a).note
-  a.merged(b).note?.condition
+  a.merged(b).note?.condition.value
 }
 
 test "of two notes that crossed, the later day's stands" {

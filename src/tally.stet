@@ -21,14 +21,14 @@ pub data SiteTally {
   rows: List<Row> = [],  // Ordered by `comes_before`.
 }
 
-fn SiteTally.add(edit self, condition: Str) {
+fn SiteTally.add(edit self, condition: Frozen<Text>) {
   @notes += 1
-  at = @rows.partition_point(row => comes_before(row.condition.value, condition))
-  if at < @rows.size and @rows[at].condition.value == condition {
+  at = @rows.partition_point(row => comes_before(row.condition.value, condition.value))
+  if at < @rows.size and @rows[at].condition == condition {
     @rows[at].notes += 1
   } else if at < max_conditions {
     @rows.truncate(max_conditions - 1)
-    @rows.insert(at, Row { condition: Frozen.of(condition), notes: 1 })
+    @rows.insert(at, Row { condition, notes: 1 })
   }
 }
 
@@ -47,7 +47,7 @@ pub fn Tally.fold(edit self, entries: [Frozen<Entry>]) {
   }
 }
 
-fn Tally.add(edit self, site: Site, condition: Str) {
+fn Tally.add(edit self, site: Site, condition: Frozen<Text>) {
   @notes += 1
   @by_site.edit_value(by_site => {
     by_site

@@ -6,7 +6,7 @@ const north = Site { kind: :fence, name: "north" }
 
 fn tally_of(conditions: [Text]) -> Tally {
   var counted = Tally.new()
-  for condition in conditions { counted.add(goas, condition) }
+  for condition in conditions { counted.add(goas, Frozen.of(condition)) }
   counted
 }
 
@@ -16,7 +16,7 @@ fn Tally.rows_on(self, site: Site) -> List<(Text, Int)> {
 
 test "each site and each spelling has its own count" {
   var counted = tally_of(["dry", "Dry", "dry"])
-  counted.add(north, "dry")
+  counted.add(north, Frozen.of("dry"))
   expect counted.notes == 4 and counted.by_site[goas].notes == 3
   expect counted.rows_on(goas) == [("Dry", 1), ("dry", 2)]
   expect counted.rows_on(north) == [("dry", 1)]

@@ -38,7 +38,7 @@ pub fn conditions(fleet: Network, id: DeviceId, names: [Text]) -> Text {
 
   var rows = List<List<Text>>()
   for site, note in notes {
-    rows.push([site.kind.name, site.name, note.condition, byline(note, names)])
+    rows.push([site.kind.name, site.name, note.condition.value, byline(note, names)])
   }
 
   "{names[id]} reports:\n{unicode.format_table(rows.sorted(), [])}{disputed}"
@@ -74,7 +74,7 @@ pub fn disputed_notes(fleet: Network, id: DeviceId, names: [Text]) -> Text {
     for note in disputed[site]
         .filter_map(entry => entry.state.note)
         .sorted_by(note => note.author) {
-      rows.push([site.kind.name, site.name, note.condition, byline(note, names), against])
+      rows.push([site.kind.name, site.name, note.condition.value, byline(note, names), against])
     }
   }
 
