@@ -127,7 +127,7 @@ fn Trial.check(self) {
       expect own.journal.open_notes().on(site).filter_map(entry => entry.state.note).sorted()
         == @model.ledger.notes(@model.ledger.open(@model.memory[id], site)).sorted()
 
-      rows = counted.by_site.get(site)?.rows else []
+      rows = counted.by_site.get(site)?.rows() else []
       expect Map.of(rows, row => (row.condition.value, row.notes))
         == @model.ledger.times_noted(@model.memory[id], site)
 

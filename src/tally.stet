@@ -16,19 +16,41 @@ fn comes_before(condition: Str, other: Str) -> Bool {
   (condition.size, condition) < (other.size, other)
 }
 
-pub data SiteTally {
-  notes: Int = 0,        // Including those whose conditions have no row.
-  rows: List<Row> = [],  // Ordered by `comes_before`.
+// The rows are ordered by `comes_before`.
+fn count_in(edit rows: List<Row>, condition: Frozen<Text>) {
+  at = rows.partition_point(row => comes_before(row.condition.value, condition.value))
+  if at < rows.size and rows[at].condition == condition {
+    rows[at].notes += 1
+  } else if at < max_conditions {
+    rows.truncate(max_conditions - 1)
+    rows.insert(at, Row { condition, notes: 1 })
+  }
+}
+
+// Changing a site's rows copies them all, since the last save shares them. So notes go in batches.
+const batch_size = 16
+
+pub type SiteTally {
+  pub readonly notes: Int = 0,  // Including those whose conditions have no row.
+  earlier: Frozen<List<Row>>,
+  batch: List<Frozen<Text>> = [],  // The conditions of the notes since then.
+}
+
+fn SiteTally.new() -> SiteTally { SiteTally { earlier: Frozen.of([]) } }
+
+pub fn SiteTally.rows(self) -> List<Row> {
+  var rows = @earlier.value
+  for condition in @batch { count_in(edit rows, condition) }
+  rows
 }
 
 fn SiteTally.add(edit self, condition: Frozen<Text>) {
   @notes += 1
-  at = @rows.partition_point(row => comes_before(row.condition.value, condition.value))
-  if at < @rows.size and @rows[at].condition == condition {
-    @rows[at].notes += 1
-  } else if at < max_conditions {
-    @rows.truncate(max_conditions - 1)
-    @rows.insert(at, Row { condition, notes: 1 })
+  @batch.push(condition)
+  if @batch.size == batch_size {
+    rows = @rows()
+    @earlier = Frozen.of(copy rows)  // A copy has no spare capacity.
+    @batch.clear()
   }
 }
 
@@ -51,7 +73,7 @@ fn Tally.add(edit self, site: Site, condition: Frozen<Text>) {
   @notes += 1
   @by_site.edit_value(by_site => {
     by_site
-      .get_or_insert_by(site, () => Frozen.of(SiteTally {}))
+      .get_or_insert_by(site, () => Frozen.of(SiteTally.new()))
       .edit_value(counted => counted.add(condition))
   })
 }

@@ -11,7 +11,7 @@ fn tally_of(conditions: [Text]) -> Tally {
 }
 
 fn Tally.rows_on(self, site: Site) -> List<(Text, Int)> {
-  @by_site[site].rows.map(row => (row.condition.value, row.notes))
+  @by_site[site].rows().map(row => (row.condition.value, row.notes))
 }
 
 test "each site and each spelling has its own count" {

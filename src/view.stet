@@ -88,11 +88,12 @@ pub fn tally(fleet: Network, id: DeviceId, names: [Text]) -> Text {
   var rows = List<List<Text>>(), footnotes = List<List<Text>>()
   for site in in_order(counted.by_site.keys()) {
     here = counted.by_site[site]
-    for row in here.rows.sorted_by(row => (-row.notes, row.condition.value[..])) {
+    listed = here.rows()
+    for row in listed.sorted_by(row => (-row.notes, row.condition.value[..])) {
       rows.push([site.kind.name, site.name, row.condition.value, row.notes.with_noun("note")])
     }
 
-    unlisted = here.notes - here.rows.sum(row => row.notes)
+    unlisted = here.notes - listed.sum(row => row.notes)
     if unlisted > 0 {
       footnotes.push([
         "not listed: {unlisted.with_noun("more note")} on {site.kind.name} {site.name}",
