@@ -136,8 +136,8 @@ These hold however messages are lost, delayed, repeated or reordered, and whenev
 - The station never refuses a handover.
 
 **Contacts**
-- A contact ends within four messages. It never panics, unless it hands over more entries than a
-  64-bit number can count.
+- A contact ends within four messages. It never panics, unless it hands over or tallies more entries
+  than a 64-bit number can count.
 - One that finishes leaves both devices active by their tables, with the same entries and the same
   table.
 - In one that's turned away ("no sync"), neither device gains an entry or any news.

@@ -7,6 +7,7 @@ import ./history { History }
 import ./journal { Entry, Run }
 import ./knowledge { Knowledge, station }
 import ./sites { DeviceId, Note, Site, SiteState }
+import ./tally
 
 part proofs/network
 
@@ -359,7 +360,7 @@ pub fn Network.retire(edit self, lost: DeviceId) {
 pub fn Network.trim(edit self, id: DeviceId) {
   require id < @memory.size
 
-  claim never panics
+  claim never panics except [tally.one_more]
   claim @has_changed_only(id, old self)
     and identical(@memory[id].knowledge, old @memory[id].knowledge)
 

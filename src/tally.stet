@@ -10,6 +10,9 @@ pub const max_conditions = 300
 
 pub data Row { condition: Frozen<Text>, notes: Int }
 
+// The one place where counting can panic, at 2^63 notes, since a count must never be inexact.
+pub fn one_more(notes: Int) -> Int { notes + 1 }
+
 // The shortest conditions keep their rows. The choice can't depend on how often or when one was
 // noted: a condition that lost its row could then win it back, without its earlier count.
 fn comes_before(condition: Str, other: Str) -> Bool {
@@ -20,7 +23,7 @@ fn comes_before(condition: Str, other: Str) -> Bool {
 fn count_in(edit rows: List<Row>, condition: Frozen<Text>) {
   at = rows.partition_point(row => comes_before(row.condition.value, condition.value))
   if at < rows.size and rows[at].condition == condition {
-    rows[at].notes += 1
+    rows[at].notes = one_more(rows[at].notes)
   } else if at < max_conditions {
     rows.truncate(max_conditions - 1)
     rows.insert(at, Row { condition, notes: 1 })
@@ -45,7 +48,7 @@ pub fn SiteTally.rows(self) -> List<Row> {
 }
 
 fn SiteTally.add(edit self, condition: Frozen<Text>) {
-  @notes += 1
+  @notes = one_more(@notes)
   @batch.push(condition)
   if @batch.size == batch_size {
     rows = @rows()
@@ -70,7 +73,7 @@ pub fn Tally.fold(edit self, entries: [Frozen<Entry>]) {
 }
 
 fn Tally.add(edit self, site: Site, condition: Frozen<Text>) {
-  @notes += 1
+  @notes = one_more(@notes)
   @by_site.edit_value(by_site => {
     by_site
       .get_or_insert_by(site, () => Frozen.of(SiteTally.new()))
