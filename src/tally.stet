@@ -3,6 +3,8 @@
 import ./journal { Entry }
 import ./sites { Site }
 
+part proofs/tally
+
 // A condition is any words, and a site's summary mustn't grow with the entries written (rule 10 in
 // NOTES.md). So only this many have a count of their own. An ordinary season has fewer notes in
 // all.
@@ -21,6 +23,17 @@ fn comes_before(condition: Str, other: Str) -> Bool {
 
 // The rows are ordered by `comes_before`.
 fn count_in(edit rows: List<Row>, condition: Frozen<Text>) {
+  proved require are_tidy(rows)
+
+  claim are_tidy(rows)
+  claim every other: Frozen<Text> {
+    every times: Int {
+      if are_right_about(old rows, other, times) {
+        are_right_about(rows, other, times + Int(other == condition))
+      }
+    }
+  }
+
   at = rows.partition_point(row => comes_before(row.condition.value, condition.value))
   if at < rows.size and rows[at].condition == condition {
     rows[at].notes = one_more(rows[at].notes)
@@ -38,20 +51,64 @@ pub type SiteTally {
   earlier: Frozen<List<Row>>,
   batch: List<Frozen<Text>> = [],  // The conditions of the notes since then.
 }
+  claim are_tidy(@earlier.value) and @batch.size < batch_size
 
 fn SiteTally.new() -> SiteTally { SiteTally { earlier: Frozen.of([]) } }
 
 pub fn SiteTally.rows(self) -> List<Row> {
-  var rows = @earlier.value
-  for condition in @batch { count_in(edit rows, condition) }
+  claim are_tidy(result)
+  claim every other: Frozen<Text> {
+    every times: Int {
+      if @is_right_about(other, times) { are_right_about(result, other, times) }
+    }
+  }
+
+  with_batch(@earlier.value, @batch)
+}
+
+fn with_batch(earlier: [Row], batch: [Frozen<Text>]) -> List<Row> {
+  proved require are_tidy(earlier)
+
+  claim are_tidy(result)
+  claim every other: Frozen<Text> {
+    every times: Int {
+      if are_right_about(earlier, other, times) {
+        are_right_about(result, other, times + batch.count_of(other))
+      }
+    }
+  }
+
+  var rows = copy earlier
+  for at, condition in batch {
+    invariant are_tidy(rows)
+    invariant every other: Frozen<Text> {
+      every times: Int {
+        if are_right_about(earlier, other, times) {
+          are_right_about(rows, other, times + batch[..at].count_of(other))
+        }
+      }
+    }
+
+    count_in(edit rows, condition)
+  }
+
   rows
 }
 
 fn SiteTally.add(edit self, condition: Frozen<Text>) {
+  claim @notes == old @notes + 1
+  claim every other: Frozen<Text> {
+    every times: Int {
+      if (old self).is_right_about(other, times) {
+        @is_right_about(other, times + Int(other == condition))
+      }
+    }
+  }
+
   @notes = one_more(@notes)
   @batch.push(condition)
   if @batch.size == batch_size {
-    rows = @rows()
+    rows = with_batch(@earlier.value, @batch)
     @earlier = Frozen.of(copy rows)  // A copy has no spare capacity.
     @batch.clear()
   }
@@ -65,14 +122,37 @@ pub type Tally {
 
 pub fn Tally.new() -> Tally { Tally { by_site: Frozen.of(Map()) } }
 
+// Whether this is `before` with each note among `entries` counted once.
+pub spec fn Tally.has_counted(self, entries: [Frozen<Entry>], before: Tally) -> Bool {
+  every subject: Subject {
+    every notes: Int {
+      if before.is_right_about(subject, notes) {
+        @is_right_about(subject, notes + subject.notes_among(entries))
+      }
+    }
+  }
+}
+
 // Counts the notes among these entries.
 pub fn Tally.fold(edit self, entries: [Frozen<Entry>]) {
-  for entry in entries {
+  claim @has_counted(entries, old self)
+
+  for at, entry in entries {
+    invariant @has_counted(entries[..at], old self)
+
     if entry.state.note is some(note) { @add(entry.site, note.condition) }
   }
 }
 
 fn Tally.add(edit self, site: Site, condition: Frozen<Text>) {
+  claim every subject: Subject {
+    every notes: Int {
+      if (old self).is_right_about(subject, notes) {
+        @is_right_about(subject, notes + Int(subject.takes_in(site, condition)))
+      }
+    }
+  }
+
   @notes = one_more(@notes)
   @by_site.edit_value(by_site => {
     by_site
