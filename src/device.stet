@@ -331,7 +331,7 @@ pub fn Device.trim(edit self) {
 
   counts = List.filled_by(@knowledge.devices(), author => @knowledge.held_by_all(author))
   @journal.trim(counts)
-  proof history.after_trim(old @journal, @journal)
+  proof history.after_trim(old @journal, @journal, counts)
   prove every written: History {
     if written.is_labeled()
         and written.explains(old @journal)

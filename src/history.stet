@@ -3,8 +3,9 @@
 import ./journal { Entry, Journal, Run, covers_entries }
 import ./knowledge { Knowledge }
 import ./sites { DeviceId, Note, Site, SiteState }
+import ./tally { Subject, Tally }
 
-part proofs/closing, proofs/deletions, proofs/history
+part proofs/closing, proofs/counting, proofs/deletions, proofs/history
 
 pub spec data History { by_author: List<List<Frozen<Entry>>> }
 
@@ -44,7 +45,7 @@ pub spec fn History.is_covered(self, runs: [Run], site: Site, bound: SiteState) 
 
 // Whether the log is genuine, and the journal says just what it would if it had never been trimmed.
 pub spec fn History.explains(self, journal: Journal) -> Bool {
-  @has_runs(journal.log) and every site: Site {
+  @has_runs(journal.log) and @explains_counted(journal) and every site: Site {
     every bound: SiteState {
       journal.is_covered(site, bound) == @is_covered(journal.log, site, bound)
     }

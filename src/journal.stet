@@ -243,8 +243,20 @@ pub fn Journal.open_notes_on(self, site: Site) -> List<Frozen<Entry>> {
   open_notes.left_open(@kept.on(site), @entries_before(@held()).filter(entry => entry.site == site))
 }
 
+// The log's entries among each author's first `counts[author]`, once each.
+pub spec fn Journal.logged(self, counts: [Size]) -> [Frozen<Entry>] {
+  count = counts.last() else return []
+  author = counts.size - 1
+  run = @log.get(author) else return @logged(counts[..author])
+  @logged(counts[..author]) + run.entries[..min(max(count - run.start, 0), run.entries.size)]
+}
+
 // A note is either in the log or already counted, and never both.
 pub fn Journal.tally(self) -> Tally {
+  claim every counts: List<Size> {
+    if @ends_at(counts) { result.has_counted(@logged(counts), @counted) }
+  }
+
   var counted = @counted
   counted.fold(@entries_before(@held()))
   counted
@@ -253,9 +265,12 @@ pub fn Journal.tally(self) -> Tally {
 // What the log has of each author's first `counts[author]` entries.
 fn Journal.entries_before(self, counts: [Size]) -> List<Frozen<Entry>> {
   claim every entry: Frozen<Entry> { includes(result, entry) == @logs(entry, counts) }
+  claim identical(result, @logged(counts[..@log.size]))
 
   var entries = List<Frozen<Entry>>()
   for author, run in @log {
+    invariant author <= counts.size and identical(entries, @logged(counts[..author]))
+
     if counts[author] > run.start { entries.extend(run.entries[..counts[author] - run.start]) }
   }
 
@@ -273,6 +288,7 @@ pub spec fn Journal.latest(self, author: DeviceId) -> Frozen<Entry> {
 pub spec fn Journal.has_appended(self, author: DeviceId, before: Journal) -> Bool {
   identical(@summary, before.summary)
     and identical(@kept, before.kept)
+    and identical(@counted, before.counted)
     and author < @log.size
     and @log.size == before.log.size
     and identical(@log, before.log.with_item_at(author, @log[author]))
@@ -342,6 +358,7 @@ pub fn Journal.connects_to(self, runs: [Run]) -> Bool {
 pub spec fn Journal.has_added(self, runs: [Run], before: Journal) -> Bool {
   identical(@summary, before.summary)
     and identical(@kept, before.kept)
+    and identical(@counted, before.counted)
     and @log.size == before.log.size
     and before.connects_to(runs)
     and (every author, run in before.log {
@@ -390,6 +407,7 @@ pub fn Journal.trim(edit self, counts: [Size]) {
 
   claim every site: Site { @conditions().get(site) == (old self).conditions().get(site) }
   claim every entry: Frozen<Entry> { @kept.has(entry) == (old self).leaves_open(counts, entry) }
+  claim @counted.has_counted((old self).logged(counts), old @counted)
   claim are_tails(@log, old @log)
   claim every author, run in old @log {
     @log[author].start == max(run.start, counts[author]) and @log[author].end() == run.end()

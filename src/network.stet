@@ -7,7 +7,7 @@ import ./history { History }
 import ./journal { Entry, Run }
 import ./knowledge { Knowledge, station }
 import ./sites { DeviceId, Note, Site, SiteState }
-import ./tally
+import ./tally { Subject }
 
 part proofs/network
 
@@ -227,16 +227,34 @@ pub proof fn settlements_change_no_report(
   history.shows_the_same(later.written, ours, theirs, site)
 }
 
+// A device's tally counts each note that it holds once: in all, on each site, and in each row.
+pub proof fn counts_each_note_once(fleet: Network, id: DeviceId) {
+  require id < fleet.memory.size
+
+  spec own = fleet.memory[id].journal
+  claim if own.tally() returns counted {
+    every subject: Subject {
+      counted.is_right_about(subject, fleet.written.notes_among(fleet.held(id), subject))
+    }
+  }
+
+  spec held = fleet.memory[id].knowledge.holds[id]
+  if own.tally() returns counted {
+    history.counts_as_written(fleet.written, own, held, held, counted)
+  }
+}
+
 pub fn Network.new(devices: Size) -> Network {
   require devices > 0
   proved require devices <= max_rangers + 1
 
   fleet = List.filled_by(devices, id => Device.new(id, devices))
-  Network {
-    memory: fleet,
-    flash: fleet,
-    written: proof_only(History { by_author: fleet.map(_ => []) }),
+  spec written = History { by_author: fleet.map(_ => []) }
+  prove every own in fleet { written.explains(own.journal) } by {
+    history.counts_nothing_yet(written, own.journal)
   }
+
+  Network { memory: fleet, flash: fleet, written: proof_only(written) }
 }
 
 // Whether a device is active by the station's orders, which the others may not have heard yet.

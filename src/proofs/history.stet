@@ -16,6 +16,7 @@ proof fn explains_added(history: History, before: Journal, after: Journal, runs:
 
   claim history.explains(after)
 
+  counts_the_same(history, history, before, after)
   union_is_closed(history, before.log, runs, after.log)
   prove history.has_runs(after.log)
   prove every site: Site {
@@ -25,8 +26,13 @@ proof fn explains_added(history: History, before: Journal, after: Journal, runs:
   }
 }
 
-pub proof fn after_trim(before: Journal, after: Journal) {
-  require journal.are_tails(after.log, before.log)
+pub proof fn after_trim(before: Journal, after: Journal, counts: [Size]) {
+  require journal.are_tails(after.log, before.log) and counts.size == before.log.size
+  require every author, run in before.log {
+    after.log[author].start == max(run.start, counts[author])
+  }
+
+  require after.counted.has_counted(before.logged(counts), before.counted)
   require every site: Site {
     every bound: SiteState {
       after.is_covered(site, bound) == before.is_covered(site, bound)
@@ -35,6 +41,8 @@ pub proof fn after_trim(before: Journal, after: Journal) {
 
   claim every history: History {
     if history.explains(before) { history.explains(after) }
+  } by {
+    counts_as_written(history, before, counts, after.trimmed(), after.counted)
   }
 }
 
@@ -48,6 +56,8 @@ pub proof fn still_explains(earlier: History, later: History) {
 
   claim every journal: Journal {
     if earlier.explains(journal) { later.explains(journal) }
+  } by {
+    counts_the_same(earlier, later, journal, journal)
   }
 }
 
@@ -59,6 +69,7 @@ pub proof fn after_append(history: History, before: Journal, after: Journal, aut
   claim history.with_entry(author, after.latest(author)).explains(after)
 
   closed_after_append(history, before, after, author)
+  counts_the_same(history, history.with_entry(author, after.latest(author)), before, after)
 }
 
 // The greatest note on `site` whose writer had heard of all the deletions in `known`.

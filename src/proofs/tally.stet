@@ -49,7 +49,7 @@ pub spec fn Subject.notes_among(self, entries: [Frozen<Entry>]) -> Int {
 // Whether the tally is right about a subject that has so many `notes`.
 pub spec fn Tally.is_right_about(self, subject: Subject, notes: Int) -> Bool {
   opaque
-  match subject {
+  0 <= notes <= @notes and match subject {
     :everything => @notes == notes
     :site(site) => (@by_site.get(site)?.notes else 0) == notes
     :condition(site, condition) => if @by_site.get(site) is some(here) {

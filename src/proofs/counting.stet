@@ -1,0 +1,127 @@
+// Why a journal's tally counts each note that it holds once, trimmed or not.
+part of history
+
+// How many notes `subject` has among each author's first `counts[author]` entries. This is the rule
+// in NOTES.md, and says nothing of logs or summaries.
+pub spec fn History.notes_among(self, counts: [Size], subject: Subject) -> Int {
+  count = counts.last() else return 0
+  author = counts.size - 1
+  if author >= @by_author.size { return @notes_among(counts[..author], subject) }
+  written = @by_author[author]
+  @notes_among(counts[..author], subject) + subject.notes_among(written[..min(count, written.size)])
+}
+
+// Whether the summary has counted just the trimmed notes.
+spec fn History.explains_counted(self, journal: Journal) -> Bool {
+  opaque
+  every subject: Subject {
+    journal.counted.is_right_about(subject, @notes_among(journal.trimmed(), subject))
+  }
+}
+
+proof fn none_among(history: History, counts: [Size], subject: Subject) {
+  require every count in counts { count == 0 }
+
+  claim history.notes_among(counts, subject) == 0
+
+  if counts.size > 0 { none_among(history, counts[..counts.size - 1], subject) }
+}
+
+pub proof fn counts_nothing_yet(history: History, journal: Journal) {
+  require journal.counted.notes == 0 and journal.counted.by_site.is_empty()
+  require every run in journal.log { run.start == 0 }
+
+  claim history.explains_counted(journal)
+
+  prove every subject: Subject { history.notes_among(journal.trimmed(), subject) == 0 } by {
+    none_among(history, journal.trimmed(), subject)
+  }
+}
+
+proof fn same_notes_among(earlier: History, later: History, counts: [Size], subject: Subject) {
+  require later.continues(earlier) and counts.size <= earlier.by_author.size
+  require every author, count in counts { count <= earlier.by_author[author].size }
+
+  claim later.notes_among(counts, subject) == earlier.notes_among(counts, subject)
+
+  if counts.last() is some(count) {
+    spec author = counts.size - 1
+    same_notes_among(earlier, later, counts[..author], subject)
+    prove identical(later.by_author[author][..count], earlier.by_author[author][..count])
+  }
+}
+
+// Nothing but trimming concerns what a summary has counted.
+proof fn counts_the_same(earlier: History, later: History, before: Journal, after: Journal) {
+  require later.continues(earlier) and earlier.explains(before)
+  require identical(after.counted, before.counted) and after.log.size == before.log.size
+  require every author, run in before.log { after.log[author].start == run.start }
+
+  claim later.explains_counted(after)
+
+  prove identical(after.trimmed(), before.trimmed())
+  prove every subject: Subject {
+    later.notes_among(before.trimmed(), subject) == earlier.notes_among(before.trimmed(), subject)
+  } by {
+    same_notes_among(earlier, later, before.trimmed(), subject)
+  }
+}
+
+// Each author's notes up to `ends` are those that were trimmed, and then those in the log.
+proof fn notes_add_up(
+  history: History,
+  journal: Journal,
+  counts: [Size],
+  ends: [Size],
+  subject: Subject,
+  authors: Int,
+) {
+  require history.has_runs(journal.log) and 0 <= authors <= journal.log.size
+  require counts.size == journal.log.size and ends.size == journal.log.size
+  require every author, run in journal.log {
+    ends[author] == max(run.start, counts[author]) and ends[author] <= run.end()
+  }
+
+  claim history.notes_among(ends[..authors], subject)
+    == history.notes_among(journal.trimmed()[..authors], subject)
+      + subject.notes_among(journal.logged(counts[..authors]))
+
+  if authors > 0 {
+    spec author = authors - 1
+    spec run = journal.log[author]
+    spec written = history.by_author[author]
+    notes_add_up(history, journal, counts, ends, subject, author)
+    prove identical(
+      written[..ends[author]],
+      written[..run.start] + run.entries[..ends[author] - run.start],
+    )
+  }
+}
+
+// So the summary's tally is right for all the entries up to `ends`, once it has counted the log's.
+pub proof fn counts_as_written(
+  history: History,
+  journal: Journal,
+  counts: [Size],
+  ends: [Size],
+  counted: Tally,
+) {
+  require history.explains(journal) and counted.has_counted(journal.logged(counts), journal.counted)
+  require counts.size == journal.log.size and ends.size == journal.log.size
+  require every author, run in journal.log {
+    ends[author] == max(run.start, counts[author]) and ends[author] <= run.end()
+  }
+
+  claim every subject: Subject {
+    counted.is_right_about(subject, history.notes_among(ends, subject))
+  } by {
+    notes_add_up(history, journal, counts, ends, subject, counts.size)
+    spec trimmed = history.notes_among(journal.trimmed(), subject)
+    spec logged = subject.notes_among(journal.logged(counts))
+    prove journal.counted.is_right_about(subject, trimmed)
+    prove counted.is_right_about(subject, trimmed + logged)
+    prove identical(journal.trimmed()[..counts.size], journal.trimmed())
+    prove identical(ends[..counts.size], ends) and identical(counts[..counts.size], counts)
+    prove history.notes_among(ends, subject) == trimmed + logged
+  }
+}
