@@ -244,6 +244,37 @@ pub proof fn counts_each_note_once(fleet: Network, id: DeviceId) {
   }
 }
 
+// Two devices that hold as many of each author's entries have the same totals, sites and rows.
+pub proof fn tally_the_same(fleet: Network, first: DeviceId, second: DeviceId, site: Site) {
+  require first < fleet.memory.size and second < fleet.memory.size
+  require fleet.held(first) == fleet.held(second)
+
+  claim if fleet.memory[first].journal.tally() returns ours {
+    if fleet.memory[second].journal.tally() returns theirs {
+      ours.notes == theirs.notes
+        and ours.by_site.get(site)?.notes == theirs.by_site.get(site)?.notes
+        and ours.by_site.get(site)?.rows() == theirs.by_site.get(site)?.rows()
+    }
+  }
+
+  counts_each_note_once(fleet, first)
+  counts_each_note_once(fleet, second)
+  if fleet.memory[first].journal.tally() returns ours {
+    if fleet.memory[second].journal.tally() returns theirs {
+      prove ours.is_right_about_the_same(theirs)
+      prove any notes: Int {
+        ours.is_right_about(:everything, notes) and theirs.is_right_about(:everything, notes)
+      }
+
+      prove any notes: Int {
+        ours.is_right_about(:site(site), notes) and theirs.is_right_about(:site(site), notes)
+      }
+
+      if ours.by_site.has(site) { tally.same_rows(ours, theirs, site) }
+    }
+  }
+}
+
 pub fn Network.new(devices: Size) -> Network {
   require devices > 0
   proved require devices <= max_rangers + 1

@@ -51,7 +51,7 @@ pub type SiteTally {
   earlier: Frozen<List<Row>>,
   batch: List<Frozen<Text>> = [],  // The conditions of the notes since then.
 }
-  claim are_tidy(@earlier.value) and @batch.size < batch_size
+  claim are_tidy(@earlier.value) and @batch.size < batch_size and @notes >= 0
 
 fn SiteTally.new() -> SiteTally { SiteTally { earlier: Frozen.of([]) } }
 
@@ -119,6 +119,7 @@ pub type Tally {
   pub readonly notes: Int = 0,
   pub readonly by_site: Frozen<Map<Site, Frozen<SiteTally>>>,
 }
+  claim every _, here in @by_site.value { here.notes > 0 }
 
 pub fn Tally.new() -> Tally { Tally { by_site: Frozen.of(Map()) } }
 

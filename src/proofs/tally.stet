@@ -1,4 +1,4 @@
-// What it means for a tally to be right.
+// What it means for a tally to be right, and why two that are right have the same rows.
 part of tally
 
 spec fn is_shorter(condition: Frozen<Text>, other: Frozen<Text>) -> Bool {
@@ -56,6 +56,65 @@ pub spec fn Tally.is_right_about(self, subject: Subject, notes: Int) -> Bool {
       here.is_right_about(condition, notes)
     } else {
       notes == 0
+    }
+  }
+}
+
+pub spec fn Tally.is_right_about_the_same(self, other: Tally) -> Bool {
+  every subject: Subject {
+    any notes: Int {
+      @is_right_about(subject, notes) and other.is_right_about(subject, notes)
+    }
+  }
+}
+
+// Whether `theirs` has each of these rows too, unless shorter conditions have taken all of its
+// rows.
+spec fn are_matched(ours: [Row], theirs: [Row]) -> Bool {
+  every row in ours { are_right_about(theirs, row.condition, row.notes) }
+}
+
+// At the first place where they differed, one list would be missing the other's shorter condition.
+proof fn start_the_same(ours: [Row], theirs: [Row], rows: Int) {
+  require are_tidy(ours) and are_tidy(theirs) and rows >= 0
+  require are_matched(ours, theirs) and are_matched(theirs, ours)
+
+  claim min(ours.size, rows) == min(theirs.size, rows)
+  claim every at in 0..min(ours.size, rows) { ours[at] == theirs[at] }
+
+  if rows > 0 {
+    spec at = rows - 1
+    start_the_same(ours, theirs, at)
+    prove if at < ours.size { are_right_about(theirs, ours[at].condition, ours[at].notes) }
+    prove if at < theirs.size {
+      are_right_about(ours, theirs[at].condition, theirs[at].notes)
+    }
+  }
+}
+
+pub proof fn same_rows(ours: Tally, theirs: Tally, site: Site) {
+  require ours.is_right_about_the_same(theirs)
+  require ours.by_site.has(site) and theirs.by_site.has(site)
+
+  claim ours.by_site[site].rows() == theirs.by_site[site].rows()
+
+  if ours.by_site[site].rows() returns first {
+    if theirs.by_site[site].rows() returns second {
+      prove every row in first + second {
+        any notes: Int {
+          ours.is_right_about(:condition(site, row.condition), notes)
+            and theirs.is_right_about(:condition(site, row.condition), notes)
+        }
+      }
+
+      prove every row in first + second {
+        any notes: Int {
+          are_right_about(first, row.condition, notes)
+            and are_right_about(second, row.condition, notes)
+        }
+      }
+
+      start_the_same(first, second, first.size + second.size)
     }
   }
 }
