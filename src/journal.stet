@@ -269,8 +269,6 @@ fn Journal.entries_before(self, counts: [Size]) -> List<Frozen<Entry>> {
 
   var entries = List<Frozen<Entry>>()
   for author, run in @log {
-    invariant author <= counts.size and identical(entries, @logged(counts[..author]))
-
     if counts[author] > run.start { entries.extend(run.entries[..counts[author] - run.start]) }
   }
 

@@ -257,6 +257,7 @@ pub proof fn tally_the_same(fleet: Network, first: DeviceId, second: DeviceId, s
     }
   }
 
+  // Both tallies are right about the same notes, and that leaves no choice of rows.
   counts_each_note_once(fleet, first)
   counts_each_note_once(fleet, second)
   if fleet.memory[first].journal.tally() returns ours {

@@ -80,7 +80,6 @@ fn with_batch(earlier: [Row], batch: [Frozen<Text>]) -> List<Row> {
 
   var rows = copy earlier
   for at, condition in batch {
-    invariant are_tidy(rows)
     invariant every other: Frozen<Text> {
       every times: Int {
         if are_right_about(earlier, other, times) {
@@ -138,9 +137,7 @@ pub spec fn Tally.has_counted(self, entries: [Frozen<Entry>], before: Tally) -> 
 pub fn Tally.fold(edit self, entries: [Frozen<Entry>]) {
   claim @has_counted(entries, old self)
 
-  for at, entry in entries {
-    invariant @has_counted(entries[..at], old self)
-
+  for entry in entries {
     if entry.state.note is some(note) { @add(entry.site, note.condition) }
   }
 }

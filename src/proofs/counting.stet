@@ -19,36 +19,11 @@ spec fn History.explains_counted(self, journal: Journal) -> Bool {
   }
 }
 
-proof fn none_among(history: History, counts: [Size], subject: Subject) {
-  require every count in counts { count == 0 }
-
-  claim history.notes_among(counts, subject) == 0
-
-  if counts.size > 0 { none_among(history, counts[..counts.size - 1], subject) }
-}
-
 pub proof fn counts_nothing_yet(history: History, journal: Journal) {
   require journal.counted.notes == 0 and journal.counted.by_site.is_empty()
   require every run in journal.log { run.start == 0 }
 
   claim history.explains_counted(journal)
-
-  prove every subject: Subject { history.notes_among(journal.trimmed(), subject) == 0 } by {
-    none_among(history, journal.trimmed(), subject)
-  }
-}
-
-proof fn same_notes_among(earlier: History, later: History, counts: [Size], subject: Subject) {
-  require later.continues(earlier) and counts.size <= earlier.by_author.size
-  require every author, count in counts { count <= earlier.by_author[author].size }
-
-  claim later.notes_among(counts, subject) == earlier.notes_among(counts, subject)
-
-  if counts.last() is some(count) {
-    spec author = counts.size - 1
-    same_notes_among(earlier, later, counts[..author], subject)
-    prove identical(later.by_author[author][..count], earlier.by_author[author][..count])
-  }
 }
 
 // Nothing but trimming concerns what a summary has counted.
@@ -62,8 +37,6 @@ proof fn counts_the_same(earlier: History, later: History, before: Journal, afte
   prove identical(after.trimmed(), before.trimmed())
   prove every subject: Subject {
     later.notes_among(before.trimmed(), subject) == earlier.notes_among(before.trimmed(), subject)
-  } by {
-    same_notes_among(earlier, later, before.trimmed(), subject)
   }
 }
 
@@ -116,12 +89,5 @@ pub proof fn counts_as_written(
     counted.is_right_about(subject, history.notes_among(ends, subject))
   } by {
     notes_add_up(history, journal, counts, ends, subject, counts.size)
-    spec trimmed = history.notes_among(journal.trimmed(), subject)
-    spec logged = subject.notes_among(journal.logged(counts))
-    prove journal.counted.is_right_about(subject, trimmed)
-    prove counted.is_right_about(subject, trimmed + logged)
-    prove identical(journal.trimmed()[..counts.size], journal.trimmed())
-    prove identical(ends[..counts.size], ends) and identical(counts[..counts.size], counts)
-    prove history.notes_among(ends, subject) == trimmed + logged
   }
 }

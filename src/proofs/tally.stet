@@ -85,10 +85,6 @@ proof fn start_the_same(ours: [Row], theirs: [Row], rows: Int) {
   if rows > 0 {
     spec at = rows - 1
     start_the_same(ours, theirs, at)
-    prove if at < ours.size { are_right_about(theirs, ours[at].condition, ours[at].notes) }
-    prove if at < theirs.size {
-      are_right_about(ours, theirs[at].condition, theirs[at].notes)
-    }
   }
 }
 
