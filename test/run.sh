@@ -21,6 +21,22 @@ grep -qF 'rejoins from a snapshot' out
 # The largest fleet still runs.
 {
   echo rangers $(seq -f 'r%g' 500)
-  printf 'note r500 fence north cut\nmeet r500 station\nreport station\n'
+  printf 'note r500 fence north cut\nmeet r500 station\nreport station\ntally station\n'
 } | "$PROGRAM" run - > out
 grep -qF 'fence  north  cut  r500, day 1' out
+grep -qF 'fence  north  cut  1 note' out
+
+# However many ways a site's notes are worded, its rows stay bounded and every note counts.
+{
+  echo rangers anna
+  seq 100000 | awk '{
+    print "note anna waterhole goas level " $1
+    print "note station waterhole goas dry"
+    print "meet anna station"
+  }'
+  echo tally station
+} | "$PROGRAM" run - > out
+grep -qxF 'station has counted 200,000 notes:' out
+grep -qxF 'waterhole  goas  dry        100,000 notes' out
+test "$(grep -c '^waterhole' out)" = 300
+grep -qxF 'not listed: 99,701 more notes on waterhole goas' out
