@@ -6,6 +6,10 @@
   which rule 10 forbids. Rule 10 is kept: a site has at most 300 rows, and its other notes are
   counted together. That's more rows than an ordinary season has notes, but the number is our choice
   (`max_conditions` in src/tally.stet). To list them all, the owner would have to relax rule 10.
+- Is the memory for those rows acceptable? The ticket allows runs half as much again, and seasons
+  keep well within that. But each device has its own rows, so a script with thousands of different
+  conditions can take more: 30,000 of them, on 100 sites and 21 devices, take 21 MB where they took
+  4. A much lower limit would save that, but would leave rows out of ordinary tallies.
 
 ## Rules that must always hold
 1. An entry leaves a log only when every active device is known to hold it.

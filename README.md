@@ -44,6 +44,7 @@ It ends with the station's disputed notes, since its warden settles nothing.
 | `status` | Shows each log's size, and whom each device is waiting for, on how many entries. |
 | `report DEVICE` | Shows the conditions that the device reports, and names any disputed sites. |
 | `disputes DEVICE` | Lists the device's disputed notes. |
+| `tally DEVICE` | Counts how often each condition was noted on each site, in the notes that the device holds. |
 
 A wrong option or script exits with 2, and prints only the mistake. Lost output exits with 3.
 
@@ -92,6 +93,26 @@ arrives later can still be disputed, and so can one that gave way to a note whic
 or cancelled. Disputes don't hold up trimming: for each site, the summary keeps at most one open
 note by each device.
 
+## Tallies
+
+`tally` shows which fence keeps being cut, and which waterhole keeps running dry. Any device can
+tally, even a retired one, from the notes that it holds, whether or not they've been trimmed:
+
+    station has counted 6 notes:
+    fence      north  cut     3 notes
+    fence      north  mended  1 note
+    waterhole  goas   dry     2 notes
+
+Sites come in a report's order, each with its highest count first. Conditions are compared exactly,
+so `Dry` isn't `dry`. A note counts even if it has since been replaced, cancelled or settled, and a
+deleted site keeps its rows. Deletions and settlements aren't counted.
+
+A condition can be any words, but a site's summary mustn't grow without end. So a site with more
+than 300 different conditions has rows only for the 300 shortest. Their counts are still exact, and
+so is the heading. A line below the table accounts for the rest:
+
+    not listed: 12 more notes on waterhole goas
+
 ## What's proved
 
 These hold however messages are lost, delayed, repeated or reordered, and whenever devices crash.
@@ -129,6 +150,15 @@ These hold however messages are lost, delayed, repeated or reordered, and whenev
   a note while it holds what closed it.
 - A summary never keeps two different notes on a site by the same writer.
 
+**Tallies**
+- A device's tally counts each note that it holds exactly once, and no deletion or settlement. That
+  goes for its total, each site's total and each row.
+- Every condition that was noted has one row on its site, unless all the site's rows have gone to
+  conditions that are shorter, or as long and earlier in order.
+- Two devices that hold the same entries have the same totals and rows, whatever was trimmed, and
+  whether or not they rejoined from a snapshot.
+- For each site, a summary's tally keeps no more than a fixed number of conditions.
+
 **Retiring and rejoining**
 - Only an order retires a device, and only the one that it names. No message, crash or note does.
 - The station readmits a device only after it has heard of its retirement, which it can hear only
@@ -154,11 +184,12 @@ checked at run time.
 
 Random histories are compared, step by step, with two models that never trim or merge. One drives
 the network a message at a time, with late and repeated messages. The other follows a script's own
-lines, and predicts every character that a contact, `status`, `report` and `disputes` print. They
-check:
+lines, and predicts every character that a contact, `status`, `report`, `disputes` and `tally`
+print. They check:
 
 - which day a note gets, and which of two crossed notes is the later
 - the order of disputed notes, and that none is listed or kept twice
+- the order of a tally's rows, that their limit is 300, and the line for the notes that aren't listed
 - what a crash loses, and that a device trims as soon as it can, even as it restarts
 - who is blocking, on how many entries, and how many entries a device hands over
 - that once all have met the station three times, they are active, agree and have empty logs
@@ -169,8 +200,8 @@ its script. Wrong scripts and options are tested by examples.
 ## Where things are
 
 In src/, `device` has the rules, and is built from `sites` (merging notes), `journal` (the log and
-summary), `open_notes` and `disputes`, and `knowledge` (the table). `network` adds flash, crashes
-and messages in the air, and has the claims about the whole fleet. They speak of `history`, a record
-of every entry that exists only in proofs. The rest drives it. src/proofs/ has the lemmas, and
-proofs/found/ the searches that `stet prove` saved. NOTES.md has the decisions that the spec left
-open.
+summary), `open_notes` and `disputes`, `tally`, and `knowledge` (the table). `network` adds flash,
+crashes and messages in the air, and has the claims about the whole fleet. They speak of `history`,
+a record of every entry that exists only in proofs. The rest drives it. src/proofs/ has the lemmas,
+and proofs/found/ the searches that `stet prove` saved. NOTES.md has the decisions that the spec
+left open.

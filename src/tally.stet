@@ -6,8 +6,7 @@ import ./sites { Site }
 part proofs/tally
 
 // A condition is any words, and a site's summary mustn't grow with the entries written (rule 10 in
-// NOTES.md). So only this many have a count of their own. An ordinary season has fewer notes in
-// all.
+// NOTES.md). So only this many have a count of their own. An ordinary season has fewer notes.
 pub const max_conditions = 300
 
 pub data Row { condition: Frozen<Text>, notes: Int }
