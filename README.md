@@ -118,10 +118,10 @@ so is the heading. A line below the table accounts for the rest:
 These hold however messages are lost, delayed, repeated or reordered, and whenever devices crash.
 
 **Trimming**
-- Trimming removes exactly the entries that every active device is known to hold, by the trimmer's
-  own table.
-- Whatever has left a log has been saved by every other active device, even one whose readmission
-  the trimmer hasn't heard of. No table credits another device with an entry that it hasn't saved.
+- A device trims exactly the entries that its own table says every active device holds.
+- Whatever a device has trimmed has been saved by every other active device, even one that has
+  rejoined without its knowing.
+- A table says that another device holds an entry only if that device has saved it.
 - Trimming never changes the conditions that a device reports.
 
 **Notes and deletions**
@@ -132,15 +132,16 @@ These hold however messages are lost, delayed, repeated or reordered, and whenev
   no other, and then reports nothing there.
 - A device that takes a message keeps all that it held, and gains all that the sender held. That
   goes for a handover too, and for a device that gives up its own summary for a snapshot's.
-- For each site, a device reports one of the notes that it holds: the latest of those whose writers
-  held every deletion of that site that it holds. If there's no such note, it reports nothing. So
-  neither a handover nor a snapshot revives a deleted site, whichever side made the deletion.
+- Once a device holds a deletion, that cancels every note on the site whose writer hadn't heard of
+  it, even a later one. So no such note revives the site, whether by a handover or by a snapshot.
+- For each site, a device reports the latest note that it holds and that isn't cancelled. If there's
+  none, it reports nothing there.
 - Two devices that hold the same entries report the same.
 
 **Disputes**
 - A note or a deletion closes just the notes on its site that its writer held.
-- No note is lost unseen. A device lists each of its open notes, unless it reports the same
-  condition or a later day on that site, and it lists no other note.
+- No open note is lost unseen, except to a reported note with the same condition or a later day. A
+  device lists all its other open notes as disputed, and nothing else.
 - Two devices that hold the same entries list the same notes, whatever was trimmed, and whether or
   not they rejoined from a snapshot.
 - Any device can settle a site where it has a dispute, and no other site. The settlement is saved at
@@ -148,37 +149,40 @@ These hold however messages are lost, delayed, repeated or reordered, and whenev
   note that the device lacks.
 - Holding a settlement never changes the conditions that a device reports, and a device never lists
   a note while it holds what closed it.
-- A summary never keeps two different notes on a site by the same writer.
+- A summary never keeps two different open notes on a site by the same writer.
 
 **Tallies**
 - A device's tally counts each note that it holds exactly once, and no deletion or settlement. That
   goes for its total, each site's total and each row.
-- Every condition that was noted has one row on its site, unless all the site's rows have gone to
-  conditions that are shorter, or as long and earlier in order.
+- Each condition in those notes has one row on its site, up to a limit. Past the limit, the rows go
+  to the shortest conditions, however often the others were noted.
 - Two devices that hold the same entries have the same totals and rows, whatever was trimmed, and
   whether or not they rejoined from a snapshot.
 - For each site, a summary's tally keeps no more than a fixed number of conditions.
 
 **Retiring and rejoining**
 - Only an order retires a device, and only the one that it names. No message, crash or note does.
-- The station readmits a device only after it has heard of its retirement, which it can hear only
-  from a snapshot.
+- A device is readmitted only once it knows that it was retired, and only a snapshot can tell it so.
 - The station never refuses a handover.
 
 **Contacts**
 - A contact ends within four messages. It never panics, unless it hands over or tallies more entries
   than a 64-bit number can count.
-- One that finishes leaves both devices active by their tables, with the same entries and the same
-  table.
+- One that finishes ("in step") leaves both devices with the same entries and the same table, in
+  which both are active. That doesn't mean that both have saved: a crash can still lose the news of
+  a retirement.
 - In one that's turned away ("no sync"), neither device gains an entry or any news.
 - With no break or crash, it always finishes if it's with the station, or if neither ranger has
   heard that either is retired. So one such contact with the station brings a retired device back.
 
-The proofs assume that a save and a message are each all or nothing, and that no device lies. They
-take a note's day and its rank among crossed notes as given, and they stop at a device's rules and a
-single step. Of scripts and seasons, it's proved only that they start no fleet that's over the
-limit, and nothing is proved about the printed text. Outside a contact, indexes and overflow are
-checked at run time.
+**Where the proofs stop**
+- They assume that a save and a message are each all or nothing, and that no device lies.
+- "Latest" and "a later day" go by the day shown on a note, which may not be when it was written.
+  Which day a note gets, and how ties are broken, is only tested. If a clock was ahead, an older
+  note can win over a newer one that crossed it, and no dispute is shown.
+- Reading a script, playing a season and all printed text are only tested, apart from a proof that
+  no fleet has more rangers than the limit.
+- Outside a contact, indexes and overflow are checked at run time.
 
 ## What's only tested
 
