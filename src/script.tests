@@ -46,6 +46,19 @@ test "a script can't name more rangers than can be simulated" {
   }
 }
 
+test "a site's name in quotes can't hide a cut fence" {
+  steps = """
+    rangers anna
+    note anna fence "east gate" cut
+    note anna fence "east corner" intact
+    report anna
+    """
+  expect run(steps) fails BadLine {
+    number: 2,
+    problem: "a site's name is one word, without quotes",
+  }
+}
+
 test "a crash loses a message until it has been answered, even if the answer never arrives" {
   steps = """
     rangers anna
