@@ -159,6 +159,31 @@ test "any jumble of words is run or refused" (lines: List<List<u8>>) {
   _ = problem_with(steps.join("\n"))
 }
 
+const quotes: List<Text> = ["\"", "'", "“", "‘"]
+
+// Namibian names may begin with a click, and a closing quote opens nothing.
+const other_marks: List<Text> = ["a", "ô", "-", "!", "ǂ", "”", "’", "`", "«"]
+
+test "a note is on the very site that it names, unless the name opens a quote" (rest: List<u8>) {
+  marks = quotes + other_marks
+  for first in marks {
+    name = first + rest.map(mark => marks[mark % marks.size]).join("")
+    for kind in Kind.all {
+      for condition in ["cut", "gate{first} cut", "{first}dry{first}"] {
+        steps = "rangers anna\nnote anna {kind.name} {name} {condition}\nreport anna"
+        if quotes.has(first) {
+          expect run(steps) fails BadLine {
+            number: 2,
+            problem: "a site's name is one word, without quotes",
+          }
+        } else {
+          expect run(steps) == "anna reports:\n{kind.name}  {name}  {condition}  anna, day 1\n\n"
+        }
+      }
+    }
+  }
+}
+
 const everyone: List<Text> = ["station", "anna", "ben", "selma", "johannes"]
 
 // Two of these differ only in their kind.
