@@ -46,6 +46,10 @@ It ends with the station's disputed notes, since its warden settles nothing.
 | `disputes DEVICE` | Lists the device's disputed notes. |
 | `tally DEVICE` | Counts how often each condition was noted on each site, in the notes that the device holds. |
 
+A site's name is one word, such as `east-gate`, so `fence east gate cut` is a note on `east`. Quotes
+don't join words, and a note whose site's name begins with `"`, `'`, `“` or `‘` is a mistake. Names
+are compared exactly, even in how an accent is encoded.
+
 A wrong option or script exits with 2, and prints only the mistake. Lost output exits with 3.
 
 Ten years of 5 rangers take under a second, and a season of 200 takes 10 seconds and 210 MB. Memory

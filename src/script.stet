@@ -76,7 +76,7 @@ fn parse_step(words: [Str], names: [Text]) -> Step {
   match words {
     ["day", day] => :day(parse_count(day))
     ["note", name, kind, place, _, ..] =>
-      :note(id_of(name, names), parse_site(kind, place), words[4..].join(" "))
+      :note(id_of(name, names), parse_noted_site(kind, place), words[4..].join(" "))
     ["delete", name, kind, place] => :delete(id_of(name, names), parse_site(kind, place))
     ["settle", name, kind, place] => :settle(id_of(name, names), parse_site(kind, place))
     ["retire", name] => :retire(id_of(name, names))
@@ -128,6 +128,16 @@ fn parse_site(kind: Str, name: Str) -> Site {
       else fail Problem { message: "expected waterhole or fence, not {kind}" },
     name,
   }
+}
+
+// Quotes don't join words, so "east gate" and "east corner" would be taken for one site.
+fn parse_noted_site(kind: Str, name: Str) -> Site {
+  site = parse_site(kind, name)
+  if ["\"", "'", "“", "‘"].any(quote => name.starts_with(quote)) {
+    fail Problem { message: "a site's name is one word, without quotes" }
+  }
+
+  site
 }
 
 fn parse_count(word: Str) -> Size {

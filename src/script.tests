@@ -22,6 +22,7 @@ expect problem_with("day 99999999999999999999") == "99999999999999999999 is too 
 expect problem_with("note anna gate north open") == "expected waterhole or fence, not gate"
 expect problem_with("note anna fence north") == usage("note")
 expect problem_with("delete anna fence north") == "that device has no note on that site"
+expect problem_with("delete anna fence 'north'") == "that device has no note on that site"
 expect problem_with("settle anna fence north") == "that device has no dispute on that site"
 expect problem_with("settle anna fence") == "expected: settle DEVICE waterhole|fence SITE"
 expect problem_with("disputes") == "expected: disputes DEVICE"
@@ -57,6 +58,12 @@ test "a site's name in quotes can't hide a cut fence" {
     number: 2,
     problem: "a site's name is one word, without quotes",
   }
+}
+
+test "names that differ only in how an accent is encoded are two sites" {
+  steps = "rangers anna\nnote anna fence h\u{f4}as cut\nnote anna fence ho\u{302}as intact\n"
+  printed = run(steps + "report anna")
+  expect printed.contains("h\u{f4}as  cut") and printed.contains("ho\u{302}as  intact")
 }
 
 test "a crash loses a message until it has been answered, even if the answer never arrives" {
