@@ -103,6 +103,79 @@ test "a device that knows it's retired gets nothing from a ranger who hasn't hea
   expect run(steps).ends_with(": no sync with a retired device\nben reports nothing\n\n")
 }
 
+test "a crash doesn't undo a finished rejoining" {
+  steps = """
+    rangers anna ben
+    retire anna
+    meet anna station
+    crash anna
+    note anna fence north cut
+    meet anna ben
+    report ben
+    """
+  expect run(steps) == """
+    anna meets station: in step after 4 messages; anna hands over 0 entries and rejoins from a snapshot
+    anna meets ben: in step after 2 messages
+    ben reports:
+    fence  north  cut  anna, day 1
+
+
+    """
+}
+
+test "nor does it undo the news of another device's retirement or readmission" {
+  steps = """
+    rangers anna ben
+    note anna fence north cut
+    retire anna
+    meet station ben
+    crash ben
+    meet anna ben
+    report ben
+    meet anna station
+    meet ben station
+    crash ben
+    meet ben anna
+    report ben
+    """
+  expect run(steps) == """
+    station meets ben: in step after 1 message
+    anna meets ben: no sync with a retired device
+    ben reports nothing
+
+    anna meets station: in step after 4 messages; anna hands over 1 entry and rejoins from a snapshot
+    ben meets station: in step after 3 messages
+    ben meets anna: in step after 1 message
+    ben reports:
+    fence  north  cut  anna, day 1
+
+
+    """
+}
+
+test "but a device that crashes on reading such news loses it, and needs another contact" {
+  steps = """
+    rangers anna ben
+    retire anna
+    meet station ben crash 1
+    meet anna ben
+    meet anna station crash 4
+    meet anna ben
+    meet anna station
+    crash anna
+    meet anna ben
+    """
+  expect run(steps) == """
+    station meets ben: ben crashed after 1 message
+    anna meets ben: in step after 1 message
+    anna meets station: anna crashed after 4 messages; anna hands over 0 entries and rejoins from a snapshot
+    anna meets ben: no sync with a retired device
+    anna meets station: in step after 2 messages
+    anna meets ben: in step after 1 message
+
+    """
+}
+
 test "a device that restarts has trimmed again what it trimmed before" {
   steps = """
     rangers anna ben
