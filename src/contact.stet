@@ -41,6 +41,12 @@ pub fn meet(edit fleet: Network, first: DeviceId, second: DeviceId, mishap: Mish
     agree(fleet.memory[first].knowledge, fleet.memory[second].knowledge)
   }
 
+  // After that, no crash makes either forget a retirement or a readmission, since by Network's
+  // claims a device never forgets one that it has saved.
+  claim if result.ending is :finished {
+    fleet.has_saved_orders(first) and fleet.has_saved_orders(second)
+  }
+
   // When a device is turned away, nothing has passed in either direction.
   claim if result.ending is :turned_away { identical(fleet.memory, old fleet.memory) }
 

@@ -36,6 +36,13 @@ pub type Network {
     }
   }
 
+  // Once a device has saved a retirement or a readmission, it knows of it for good.
+  claim every method {
+    every id, own in @flash { knows_orders_of(own, old @flash[id]) }
+  }
+
+  claim every id, own in @memory { knows_orders_of(own, @flash[id]) }
+
   // Every journal and every message holds the very entries that its counts stand for.
   claim is_true_to(@written, @memory, @flash, @air)
 
@@ -93,6 +100,17 @@ spec fn orders_about(flash: [Device], id: Int) -> Int {
 }
 
 spec fn counts_as_active(flash: [Device], id: Int) -> Bool { orders_about(flash, id) % 2 == 0 }
+
+// Whether `own` has heard of every retirement and readmission that `other` has.
+spec fn knows_orders_of(own: Device, other: Device) -> Bool {
+  own.knowledge.orders.size == other.knowledge.orders.size
+    and every id, count in other.knowledge.orders { count <= own.knowledge.orders[id] }
+}
+
+// Whether a device has saved every retirement and readmission that it knows of.
+pub spec fn Network.has_saved_orders(self, id: DeviceId) -> Bool {
+  id < @memory.size and @flash[id].knowledge.orders == @memory[id].knowledge.orders
+}
 
 spec fn is_truthful(table: Knowledge, flash: [Device]) -> Bool {
   every id, row in table.holds {
