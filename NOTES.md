@@ -31,6 +31,8 @@
     gives the number of notes that the device holds, and every count shown is exact.
 12. Devices that hold the same entries print the same tally under their own names, whatever was
     trimmed, and whether or not they rejoined from a snapshot.
+13. Once a contact has ended in step, no crash makes either device forget a retirement or
+    readmission that it then knew of.
 
 ## Other rules
 - The fleet is fixed from the start. The station can write notes too, and can't be retired.
@@ -57,7 +59,8 @@
   the order of names. A line below the table says how many of its notes aren't listed.
 - A count of notes, disputed or tallied, has commas from 1,000 up, as a handover's count does.
 - A device saves when it writes or gives an order, and on its turn to speak, even if it then won't.
-  A crash loses what it has received since, which may be the news of a retirement.
+  It also saves on taking a message that brings it news of any retirement or readmission, unless it
+  crashes on reading that message. A crash loses what it has received since it last saved.
 - A ranger who knows that a device is retired won't sync with it. One who hasn't heard yet still
   does, and the notes that pass that way count.
 - A device that knows it's retired won't sync with a ranger, unless that ranger brings news of its

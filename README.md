@@ -50,6 +50,10 @@ A site's name is one word, such as `east-gate`, so `fence east gate cut` is a no
 don't join words, and a note whose site's name begins with `"`, `'`, `“` or `‘` is a mistake. Names
 are compared exactly, even in how an accent is encoded.
 
+`status` shows each device's standing as the station knows it, which the others may not have heard.
+A rejoining that's cut short needs another contact: the station may already call the device active,
+while the device still takes itself for retired.
+
 A wrong option or script exits with 2, and prints only the mistake. Lost output exits with 3.
 
 Ten years of 5 rangers take under a second, and a season of 200 takes 10 seconds and 210 MB. Memory
@@ -173,8 +177,8 @@ These hold however messages are lost, delayed, repeated or reordered, and whenev
 - A contact ends within four messages. It never panics, unless it hands over or tallies more entries
   than a 64-bit number can count.
 - One that finishes ("in step") leaves both devices with the same entries and the same table, in
-  which both are active. That doesn't mean that both have saved: a crash can still lose the news of
-  a retirement.
+  which both are active. From then on, no crash makes either forget a retirement or a readmission
+  that it knew of. A crash can still lose news of who holds what.
 - In one that's turned away ("no sync"), neither device gains an entry or any news.
 - With no break or crash, it always finishes if it's with the station, or if neither ranger has
   heard that either is retired. So one such contact with the station brings a retired device back.

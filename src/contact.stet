@@ -101,6 +101,8 @@ fn take_turns(edit fleet: Network, first: DeviceId, second: DeviceId, mishap: Mi
   claim if mishap is none and is_welcome { result.ending is :finished }
   claim if result.ending is :finished {
     agree(fleet.memory[first].knowledge, fleet.memory[second].knowledge)
+      and fleet.has_saved_orders(first)
+      and fleet.has_saved_orders(second)
   }
 
   claim if result.ending is :turned_away { result.messages == 0 }
@@ -141,6 +143,8 @@ fn take_turns(edit fleet: Network, first: DeviceId, second: DeviceId, mishap: Mi
       return Outcome { ending: :crashed(to), messages }
     }
 
+    // The receiver may have no answer to give, so it can't count on the save that goes with one.
+    fleet.save_if_new_orders(to)
     fleet.trim(to)
     if not owes_answer { return Outcome { ending: :finished, messages } }
     swap(edit from, edit to)

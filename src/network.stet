@@ -317,6 +317,17 @@ fn Network.save(edit self, id: DeviceId) {
   @flash[id] = @memory[id]
 }
 
+// Saves a device if it has heard of a retirement or a readmission since it last saved.
+pub fn Network.save_if_new_orders(edit self, id: DeviceId) {
+  require id < @memory.size
+
+  claim never panics
+  claim @has_saved_orders(id) and identical(@memory, old @memory)
+  claim every other, own in @flash { other == id or identical(own, old @flash[other]) }
+
+  if @memory[id].knowledge.orders != @flash[id].knowledge.orders { @save(id) }
+}
+
 pub fn Network.crash(edit self, id: DeviceId) { @memory[id] = @flash[id] }
 
 // Whether no other device's memory differs from what it was `before`.
@@ -511,7 +522,7 @@ pub fn Network.deliver(edit self, at: Size) -> Bool {
   proof after_receive(old @memory[to], @memory[to], @air[at], @flash)
   proof keeps_after_receive(@written, old @memory[to], @memory[to], @air[at])
 
-  // A readmission is saved at once, like any order. The rest can wait until the device speaks.
+  // The station saves a readmission as it gives it, like any order.
   if to == station and @memory[station].knowledge.orders != @flash[station].knowledge.orders {
     proof after_save(old @memory, @flash, @air, station, @memory[station])
     @flash[station] = @memory[station]

@@ -95,6 +95,7 @@ fn PlainFleet.talk(edit self, a: Int, b: Int, breaks_after: Int?, crashes_after:
 
     if not @will_listen(to, from) { return "no sync with a retired device" }
 
+    known_orders = @memory[to].orders
     @hear(to, from)
     messages = (turn + 1).with_noun("message", "messages")
     if crashes_after == turn + 1 {
@@ -102,6 +103,7 @@ fn PlainFleet.talk(edit self, a: Int, b: Int, breaks_after: Int?, crashes_after:
       return "{@names[to]} crashed after {messages}"
     }
 
+    if @memory[to].orders != known_orders { @save(to) }
     is_rejoining = min(from, to) == station and not @is_active(max(from, to))
     if @memory[to] == @memory[from] and not is_rejoining { return "in step after {messages}" }
   }
