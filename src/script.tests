@@ -66,6 +66,34 @@ test "names that differ only in how an accent is encoded are two sites" {
   expect printed.contains("h\u{f4}as  cut") and printed.contains("ho\u{302}as  intact")
 }
 
+const stray_comment = "a comment needs a line of its own"
+
+test "a remark after a step is taken neither for rangers nor for a condition" {
+  expect run("rangers a b # two\nstatus") fails BadLine { number: 1, problem: stray_comment }
+  expect problem_with("note anna fence north cut # again\ntally anna") == stray_comment
+}
+
+test "a comment's own line, a site and a condition can all have a # or a quote" {
+  steps = """
+    rangers anna
+      # a comment # with more
+    note anna fence #Khoadi post #12 down
+    note anna waterhole ben's "dry"
+    note anna fence east-gate cut
+    note anna fence east-corner intact
+    report anna
+    """
+  expect run(steps) == """
+    anna reports:
+    fence      #Khoadi      post #12 down  anna, day 1
+    fence      east-corner  intact         anna, day 1
+    fence      east-gate    cut            anna, day 1
+    waterhole  ben's        "dry"          anna, day 1
+
+
+    """
+}
+
 test "a crash loses a message until it has been answered, even if the answer never arrives" {
   steps = """
     rangers anna
