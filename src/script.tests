@@ -262,10 +262,41 @@ const vocabulary: List<Text> = [
   "disputes", "settle", "tally", "station", "anna", "ben", "fence", "0", "1", "#",
 ]
 
+fn words_of(choices: [u8]) -> Text {
+  choices.map(word => vocabulary[word % vocabulary.size]).join(" ")
+}
+
 test "any jumble of words is run or refused" (lines: List<List<u8>>) {
-  steps = lines.map(line => line.map(word => vocabulary[word % vocabulary.size]).join(" "))
+  steps = lines.map(line => words_of(line))
   _ = problem_with(steps.join("\n"))
 }
+
+// The line may be a script's first or a later one, and may have any other mistake too.
+fn expect_stray_comment(line: Str) {
+  expect run(line) fails BadLine { number: 1, problem: stray_comment }
+  expect problem_with(line) == stray_comment
+}
+
+test "a lone # is the first mistake in any step" (before: List<u8>, after: List<u8>) {
+  for step in vocabulary.filter(word => word != "#") {
+    expect_stray_comment("{step} {words_of(before)} # {words_of(after)}")
+    expect_stray_comment("{step} {words_of(before)}\t#")
+  }
+}
+
+test "and so is a ranger's name that begins with #" (before: List<u8>, after: List<u8>) {
+  for name in ["#two", "##", "#\u{7}"] {
+    expect_stray_comment("rangers {words_of(before)} {name} {words_of(after)}")
+  }
+}
+
+test "a stray comment comes before a quoted site or too many rangers" {
+  expect_stray_comment("note anna fence 'east gate' cut # again")
+  expect_stray_comment("rangers {List.filled_by(501, at => "r{at}").join(" ")} #many")
+}
+
+expect run("rangers no#1 c#") == ""
+expect problem_with("report #anna") == "there's no device called #anna"
 
 const quotes: List<Text> = ["\"", "'", "“", "‘"]
 
