@@ -69,6 +69,9 @@
 - A retired device can go on writing notes, even partway through rejoining.
 - If the station gains entries between its snapshot and the device's answer, it sends a new snapshot
   before it readmits the device.
+- A stray comment is reported before any other mistake on its line, even on a second `rangers` line.
+- Only `note` refuses a site's name that begins with a quote, and only if the line has no other
+  mistake. `delete` and `settle` just find nothing on such a site.
 - In a season, a device goes missing in the first quarter, and writes notes for three more days. It's
   retired only if it's still missing after `--retire-after` days.
 - `--breaks` applies to the contacts that `--crashes` spares. Either mishap is set for one of the

@@ -28,6 +28,8 @@ its options. It shows the size of each log, and who is holding up the station's 
 It ends with the station's disputed notes, since its warden settles nothing.
 
 `run` follows a script, with one step on each line. A line that starts with `#` is a comment.
+A comment needs a line of its own: in a step, a word that is just `#` is a mistake, and so is a
+ranger's name that begins with `#`. A site `#Khoadi` and a condition `post #12 down` are fine.
 
 | Step | What it does |
 |-|-|

@@ -17,6 +17,7 @@ pub fn run(script: Str) -> Text {
     if words.is_empty() or words[0].starts_with("#") { continue }
 
     {
+      refuse_comment(words)
       if edit current is some(started) {
         output.add(run_line(edit started, words))
       } else {
@@ -33,6 +34,13 @@ pub fn run(script: Str) -> Text {
   }
 
   output
+}
+
+// A site or a condition may have a word such as #12, but a ranger's name may not begin that way.
+fn refuse_comment(words: [Str]) {
+  if words.has("#") or (words[0] == "rangers" and words.any(name => name.starts_with("#"))) {
+    fail Problem { message: "a comment needs a line of its own" }
+  }
 }
 
 fn start(words: [Str]) -> Simulation {
