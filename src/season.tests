@@ -75,6 +75,45 @@ test "a season's script replays to the same end" (seed: Int) {
   expect script.run(as_script(plan)).ends_with(ending)
 }
 
+test "a dispute that a season lists can be settled at the end of its script" {
+  expect report(Plan {}).contains("waterhole  olifantsbad")
+  printed = script.run("{as_script(Plan {})}settle station waterhole olifantsbad\n")
+  expect printed.contains("station has 4 disputed notes:")
+}
+
+test "a season's script ends with the last calls of the rangers within reach" {
+  expect as_script(Plan { rangers: 3, days: 2, seed: 2 }) == """
+    rangers anna ben selma
+
+    # anna goes missing
+    day 1
+    note ben waterhole chudob low
+    meet ben selma break 2
+
+    day 2
+    note anna fence east-gate sagging
+    note ben waterhole okaukuejo full
+    note selma fence north-cutline cut
+    meet ben station
+    meet selma station
+
+    status
+    report station
+
+    # last calls at the station
+    meet ben station
+    meet selma station
+    meet ben station
+    meet selma station
+    meet ben station
+    meet selma station
+
+    status
+    disputes station
+
+    """
+}
+
 // Every step of a season, with its day.
 fn steps_of(plan: Plan) -> List<(Int, Step)> {
   var season = Season.new(plan), steps = List<(Int, Step)>()
