@@ -1,4 +1,5 @@
 type Rangers = Int where 1 <= it <= 6
+type Fleet = Int where 1 <= it <= 10  // Enough rangers to run out of first names.
 type Days = Int where 1 <= it <= 30
 
 fn Season.log_size(self, id: DeviceId) -> Int { @world.fleet.memory[id].journal.log_size() }
@@ -73,6 +74,37 @@ test "a season's script replays to the same end" (seed: Int) {
   world = played(plan).world
   ending = "{view.status(world.fleet, world.names)}\n{view.conditions(world.fleet, station, world.names)}\n"
   expect script.run(as_script(plan)).ends_with(ending)
+}
+
+// The last status that was printed, and all that follows it.
+fn from_last_status(printed: Str) -> Text {
+  lines = printed.trim().lines()
+  start = lines.find_last_where(line => line.starts_with("device ")) else panic("there's no status")
+  lines[start..].join("\n")
+}
+
+test "with any options, a replay ends with the status and disputes of the season's report" (
+  seed: Int,
+  rangers: Fleet,
+  days: Days,
+  breaks: Percent,
+  crashes: Percent,
+  lost: u8,
+  found_after: Days,
+  retire_after: Days,
+) {
+  plan = Plan {
+    seed,
+    rangers,
+    days,
+    breaks,
+    crashes,
+    lost: lost % (rangers + 1),
+    found_after,
+    retire_after,
+  }
+
+  expect from_last_status(script.run(as_script(plan))) == from_last_status(report(plan))
 }
 
 test "a dispute that a season lists can be settled at the end of its script" {
