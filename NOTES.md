@@ -74,6 +74,9 @@
   mistake. `delete` and `settle` just find nothing on such a site.
 - In a season, a device goes missing in the first quarter, and writes notes for three more days. It's
   retired only if it's still missing after `--retire-after` days.
+- A season's script has `status` and `report station` after its last day. Then come `# last calls at
+  the station`, three rounds of calls in the order named, `status` and `disputes station`. The calls
+  have no `day` line or news, and their heading is there even if nobody is within reach.
 - `--breaks` applies to the contacts that `--crashes` spares. Either mishap is set for one of the
   first three messages, so a contact that ends sooner escapes it.
 - Devices that hold up as many entries are listed in the order they were named, the station first.

@@ -25,7 +25,9 @@ its options. It shows the size of each log, and who is holding up the station's 
      32        7    55   59     59        15       54  selma 7                 johannes is retired
      35        9     8   11     11        15        9  anna 9
 
-It ends with the station's disputed notes, since its warden settles nothing.
+After the last day, every ranger within reach calls at the station three times. The season ends with
+the status and the station's disputed notes, since its warden settles nothing. `--script` prints the
+season's steps, with those last calls, so a replay ends with the same status and disputed notes.
 
 `run` follows a script, with one step on each line. A line that starts with `#` is a comment.
 A comment needs a line of its own: in a step, a word that is just `#` is a mistake, and so is a

@@ -51,8 +51,8 @@ pub data Totals { entries: Int = 0, contacts: Int = 0, broken: Int = 0, crashed:
 
 pub type Season {
   pub readonly world: Simulation,
-  pub readonly steps: List<Step> = [],  // Those of the latest day.
-  pub readonly news: List<Text> = [],   // What happened to the lost devices on that day.
+  pub readonly steps: List<Step> = [],  // Those of the latest day, or of the last calls.
+  pub readonly news: List<Text> = [],   // What happened to the lost devices then.
   pub readonly totals: Totals = Totals {},
   plan: Plan,
   rng: random.Rng,
@@ -78,14 +78,14 @@ pub fn Season.rangers_in_reach(self) -> List<DeviceId> {
   List<DeviceId>.filled_by(@plan.rangers, at => at + 1).filter(id => @days_missing(id) is none)
 }
 
-fn Season.begin_day(edit self, day: Size) {
+fn Season.clear_steps_and_news(edit self) {
   @steps.clear()
   @news.clear()
-  @apply(:day(day))
 }
 
 pub fn Season.patrol(edit self, day: Size) {
-  @begin_day(day)
+  @clear_steps_and_news()
+  @apply(:day(day))
   for id in 1..=@plan.rangers {
     @track_loss(id)
     is_in_use = @days_missing(id) is not some(days) or days < days_in_use
@@ -109,7 +109,7 @@ pub fn Season.patrol(edit self, day: Size) {
 // Every ranger within reach calls at the station three times: to hand over, to catch up, and to
 // hear that the others have.
 pub fn Season.gather(edit self) {
-  @begin_day(@world.today)
+  @clear_steps_and_news()
   for _ in 0..3 {
     for id in @rangers_in_reach() { @apply(:meet(id, station, none)) }
   }
@@ -221,8 +221,15 @@ pub fn as_script(plan: Plan) -> Text {
     season.patrol(day)
     text.add("\n")
     for line in season.news { text.add("# {line}\n") }
-    for step in season.steps { text.add("{script.line_for(step, season.world.names)}\n") }
+    text.add(season.step_lines())
   }
 
-  text + "\nstatus\nreport station\n"
+  text.add("\nstatus\nreport station\n")
+
+  season.gather()
+  text + "\n# last calls at the station\n{season.step_lines()}\nstatus\ndisputes station\n"
+}
+
+fn Season.step_lines(self) -> Text {
+  @steps.map(step => "{script.line_for(step, @world.names)}\n").join("")
 }

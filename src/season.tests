@@ -69,11 +69,12 @@ test "the longest waits don't overflow" {
     .contains("goes missing")
 }
 
-test "a season's script replays to the same end" (seed: Int) {
+test "a season's script replays to the same last day" (seed: Int) {
   plan = Plan { seed, days: 20, rangers: 3, lost: 2, crashes: 20, retire_after: 3, found_after: 8 }
   world = played(plan).world
   ending = "{view.status(world.fleet, world.names)}\n{view.conditions(world.fleet, station, world.names)}\n"
-  expect script.run(as_script(plan)).ends_with(ending)
+  steps = as_script(plan)
+  expect script.run(steps.cut_text("# last calls").0).ends_with(ending)
 }
 
 // The last status that was printed, and all that follows it.
