@@ -281,11 +281,11 @@ pub proof fn tally_the_same(fleet: Network, first: DeviceId, second: DeviceId, s
   if fleet.memory[first].journal.tally() returns ours {
     if fleet.memory[second].journal.tally() returns theirs {
       prove ours.is_right_about_the_same(theirs)
-      prove any notes: Int {
+      prove any notes: i128 {
         ours.is_right_about(:everything, notes) and theirs.is_right_about(:everything, notes)
       }
 
-      prove any notes: Int {
+      prove any notes: i128 {
         ours.is_right_about(:site(site), notes) and theirs.is_right_about(:site(site), notes)
       }
 

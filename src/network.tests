@@ -128,7 +128,7 @@ fn Trial.check(self) {
         == @model.ledger.notes(@model.ledger.open(@model.memory[id], site)).sorted()
 
       rows = counted.by_site.get(site)?.rows() else []
-      expect Map.of(rows, row => (row.condition.value, row.notes))
+      expect Map.of(rows, row => (row.condition.value, Int(row.notes)))
         == @model.ledger.times_noted(@model.memory[id], site)
 
       // However much has been written, the summary keeps at most one note by each device.

@@ -9,10 +9,11 @@ part proofs/tally
 // NOTES.md). So only this many have a count of their own. An ordinary season has fewer notes.
 pub const max_conditions = 300
 
-pub data Row { condition: Frozen<Text>, notes: Int }
+// Each device can write 2^56 entries, so a large fleet's notes need more than 64 bits to count.
+pub data Row { condition: Frozen<Text>, notes: i128 }
 
-// The one place where counting can panic, at 2^63 notes, since a count must never be inexact.
-pub fn one_more(notes: Int) -> Int { notes + 1 }
+// The one place where counting can panic, at 2^127 notes, since a count must never be inexact.
+pub fn one_more(notes: i128) -> i128 { notes + 1 }
 
 // The shortest conditions keep their rows. The choice can't depend on how often or when one was
 // noted: a condition that lost its row could then win it back, without its earlier count.
@@ -26,7 +27,7 @@ fn count_in(edit rows: List<Row>, condition: Frozen<Text>) {
 
   claim are_tidy(rows)
   claim every other: Frozen<Text> {
-    every times: Int {
+    every times: i128 {
       if are_right_about(old rows, other, times) {
         are_right_about(rows, other, times + Int(other == condition))
       }
@@ -46,7 +47,7 @@ fn count_in(edit rows: List<Row>, condition: Frozen<Text>) {
 const batch_size = 16
 
 pub type SiteTally {
-  pub readonly notes: Int = 0,  // Including those whose conditions have no row.
+  pub readonly notes: i128 = 0,  // Including those whose conditions have no row.
   earlier: Frozen<List<Row>>,
   batch: List<Frozen<Text>> = [],  // The conditions of the notes since then.
 }
@@ -57,7 +58,7 @@ fn SiteTally.new() -> SiteTally { SiteTally { earlier: Frozen.of([]) } }
 pub fn SiteTally.rows(self) -> List<Row> {
   claim are_tidy(result)
   claim every other: Frozen<Text> {
-    every times: Int {
+    every times: i128 {
       if @is_right_about(other, times) { are_right_about(result, other, times) }
     }
   }
@@ -70,7 +71,7 @@ fn with_batch(earlier: [Row], batch: [Frozen<Text>]) -> List<Row> {
 
   claim are_tidy(result)
   claim every other: Frozen<Text> {
-    every times: Int {
+    every times: i128 {
       if are_right_about(earlier, other, times) {
         are_right_about(result, other, times + batch.count_of(other))
       }
@@ -80,7 +81,7 @@ fn with_batch(earlier: [Row], batch: [Frozen<Text>]) -> List<Row> {
   var rows = copy earlier
   for at, condition in batch {
     invariant every other: Frozen<Text> {
-      every times: Int {
+      every times: i128 {
         if are_right_about(earlier, other, times) {
           are_right_about(rows, other, times + batch[..at].count_of(other))
         }
@@ -96,7 +97,7 @@ fn with_batch(earlier: [Row], batch: [Frozen<Text>]) -> List<Row> {
 fn SiteTally.add(edit self, condition: Frozen<Text>) {
   claim @notes == old @notes + 1
   claim every other: Frozen<Text> {
-    every times: Int {
+    every times: i128 {
       if (old self).is_right_about(other, times) {
         @is_right_about(other, times + Int(other == condition))
       }
@@ -106,15 +107,16 @@ fn SiteTally.add(edit self, condition: Frozen<Text>) {
   @notes = one_more(@notes)
   @batch.push(condition)
   if @batch.size == batch_size {
-    rows = with_batch(@earlier.value, @batch)
-    @earlier = Frozen.of(copy rows)  // A copy has no spare capacity.
+    var rows = with_batch(@earlier.value, @batch)
+    rows.shrink_to_fit()
+    @earlier = Frozen.of(rows)
     @batch.clear()
   }
 }
 
 // Both levels are frozen, so a save copies nothing, and a fold leaves other sites' rows shared.
 pub type Tally {
-  pub readonly notes: Int = 0,
+  pub readonly notes: i128 = 0,
   pub readonly by_site: Frozen<Map<Site, Frozen<SiteTally>>>,
 }
   claim every _, here in @by_site.value { here.notes > 0 }
@@ -124,7 +126,7 @@ pub fn Tally.new() -> Tally { Tally { by_site: Frozen.of(Map()) } }
 // Whether this is `before` with each note among `entries` counted once.
 pub spec fn Tally.has_counted(self, entries: [Frozen<Entry>], before: Tally) -> Bool {
   every subject: Subject {
-    every notes: Int {
+    every notes: i128 {
       if before.is_right_about(subject, notes) {
         @is_right_about(subject, notes + subject.notes_among(entries))
       }
@@ -143,7 +145,7 @@ pub fn Tally.fold(edit self, entries: [Frozen<Entry>]) {
 
 fn Tally.add(edit self, site: Site, condition: Frozen<Text>) {
   claim every subject: Subject {
-    every notes: Int {
+    every notes: i128 {
       if (old self).is_right_about(subject, notes) {
         @is_right_about(subject, notes + Int(subject.takes_in(site, condition)))
       }

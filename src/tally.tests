@@ -11,7 +11,7 @@ fn tally_of(conditions: [Text]) -> Tally {
 }
 
 fn Tally.rows_on(self, site: Site) -> List<(Text, Int)> {
-  @by_site[site].rows().map(row => (row.condition.value, row.notes))
+  @by_site[site].rows().map(row => (row.condition.value, Int(row.notes)))
 }
 
 test "each site and each spelling has its own count" {
@@ -27,6 +27,16 @@ test "a site's rows stop growing at the limit, and its other notes still count" 
   counted = tally_of(List.filled_by(different, at => "level {at}"))
   expect counted.rows_on(goas).size == min(different, 300)
   expect counted.notes == different and counted.by_site[goas].notes == different
+}
+
+test "counts stay exact past what 64 bits hold" {
+  dry: Frozen<Text> = Frozen.of("dry")
+  notes = i128(Int.max_value()) * each(1, 2, 4)
+  here = SiteTally { notes, earlier: Frozen.of([Row { condition: dry, notes }]) }
+  var counted = Tally { notes, by_site: Frozen.of(Map.of_pairs([(goas, Frozen.of(here))])) }
+  for _ in 0..20 { counted.add(goas, dry) }
+  expect counted.notes == notes + 20 and counted.by_site[goas].notes == notes + 20
+  expect counted.by_site[goas].rows() == [Row { condition: dry, notes: notes + 20 }]
 }
 
 test "a short condition gets a row, however many remarks came before it" {

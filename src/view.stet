@@ -90,10 +90,10 @@ pub fn tally(fleet: Network, id: DeviceId, names: [Text]) -> Text {
     here = counted.by_site[site]
     listed = here.rows()
     for row in listed.sorted_by(row => (-row.notes, row.condition.value[..])) {
-      rows.push([site.kind.name, site.name, row.condition.value, row.notes.with_noun("note")])
+      rows.push([site.kind.name, site.name, row.condition.value, Int(row.notes).with_noun("note")])
     }
 
-    unlisted = here.notes - listed.sum(row => row.notes)
+    unlisted = Int(here.notes - listed.sum(row => row.notes))
     if unlisted > 0 {
       footnotes.push([
         "not listed: {unlisted.with_noun("more note")} on {site.kind.name} {site.name}",
@@ -101,7 +101,7 @@ pub fn tally(fleet: Network, id: DeviceId, names: [Text]) -> Text {
     }
   }
 
-  heading = "{names[id]} has counted {counted.notes.with_noun("note")}:"
+  heading = "{names[id]} has counted {Int(counted.notes).with_noun("note")}:"
   "{heading}\n{unicode.format_table(rows, [])}{unicode.format_table(footnotes, [])}"
 }
 

@@ -4,6 +4,9 @@ part of history
 // How many notes `subject` has among each author's first `counts[author]` entries. This is the rule
 // in NOTES.md, and says nothing of logs or summaries.
 pub spec fn History.notes_among(self, counts: [Size], subject: Subject) -> Int {
+  // So it fits in an i128, whatever the size of the fleet.
+  claim 0 <= result <= counts.size * Size.largest()
+
   count = counts.last() else return 0
   author = counts.size - 1
   if author >= @by_author.size { return @notes_among(counts[..author], subject) }

@@ -62,7 +62,7 @@ pub spec fn Tally.is_right_about(self, subject: Subject, notes: Int) -> Bool {
 
 pub spec fn Tally.is_right_about_the_same(self, other: Tally) -> Bool {
   every subject: Subject {
-    any notes: Int {
+    any notes: i128 {
       @is_right_about(subject, notes) and other.is_right_about(subject, notes)
     }
   }
@@ -97,14 +97,14 @@ pub proof fn same_rows(ours: Tally, theirs: Tally, site: Site) {
   if ours.by_site[site].rows() returns first {
     if theirs.by_site[site].rows() returns second {
       prove every row in first + second {
-        any notes: Int {
+        any notes: i128 {
           ours.is_right_about(:condition(site, row.condition), notes)
             and theirs.is_right_about(:condition(site, row.condition), notes)
         }
       }
 
       prove every row in first + second {
-        any notes: Int {
+        any notes: i128 {
           are_right_about(first, row.condition, notes)
             and are_right_about(second, row.condition, notes)
         }
