@@ -134,7 +134,7 @@ These hold however messages are lost, delayed, repeated or reordered, and whenev
 - Whatever a device has trimmed has been saved by every other active device, even one that has
   rejoined without its knowing.
 - A table says that another device holds an entry only if that device has saved it.
-- Trimming never changes the conditions that a device reports.
+- Trimming never panics, and never changes the conditions that a device reports.
 
 **Notes and deletions**
 - A note or a deletion is saved by its writer at once, and is never changed or lost there. Every log
@@ -178,8 +178,8 @@ These hold however messages are lost, delayed, repeated or reordered, and whenev
 - The station never refuses a handover.
 
 **Contacts**
-- A contact ends within four messages. It never panics, unless it hands over or tallies more entries
-  than a 64-bit number can count.
+- A contact ends within four messages. It never panics, unless it hands over more entries than a
+  64-bit number can count.
 - One that finishes ("in step") leaves both devices with the same entries and the same table, in
   which both are active. From then on, no crash makes either forget a retirement or a readmission
   that it knew of. A crash can still lose news of who holds what.
@@ -194,7 +194,7 @@ These hold however messages are lost, delayed, repeated or reordered, and whenev
   note can win over a newer one that crossed it, and no dispute is shown.
 - Reading a script, playing a season and all printed text are only tested, apart from a proof that
   no fleet has more rangers than the limit.
-- Outside a contact, indexes and overflow are checked at run time.
+- Outside trimming and contacts, indexes and overflow are checked at run time.
 
 ## What's only tested
 

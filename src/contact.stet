@@ -3,7 +3,6 @@ import ./device { Device, Message }
 import ./knowledge { Knowledge, station }
 import ./network { Network }
 import ./sites { DeviceId }
-import ./tally
 
 part proofs/contact
 
@@ -25,8 +24,8 @@ pub data Comeback { device: DeviceId, handed_over: Int, is_readmitted: Bool }
 pub fn meet(edit fleet: Network, first: DeviceId, second: DeviceId, mishap: Mishap?) -> Outcome {
   require first != second and max(first, second) < fleet.memory.size
 
-  // The exceptions are for a handover or a tally of more entries than an Int can count.
-  claim never panics except [prelude.Slice.sum, tally.one_more]
+  // The exception is for a handover of more entries than an Int can count.
+  claim never panics except [prelude.Slice.sum]
   claim terminates
   claim result.messages <= 4 and Network.send.calls.size <= 4
 
@@ -94,7 +93,7 @@ fn take_turns(edit fleet: Network, first: DeviceId, second: DeviceId, mishap: Mi
 
   spec is_welcome =
     trust_each_other(old fleet.memory[first].knowledge, old fleet.memory[second].knowledge)
-  claim never panics except [tally.one_more]
+  claim never panics
   claim terminates
   claim Network.send.calls.size <= 4
   claim result.messages <= 4 and fleet.memory.size == old fleet.memory.size
@@ -183,6 +182,10 @@ fn deliver_last(edit fleet: Network) -> Bool? {
 
 // A crash may undo a trim, so a device trims as it starts.
 pub fn restart(edit fleet: Network, id: DeviceId) {
+  require id < fleet.memory.size
+
+  claim never panics
+
   fleet.crash(id)
   fleet.trim(id)
 }

@@ -439,7 +439,7 @@ pub fn Network.retire(edit self, lost: DeviceId) {
 pub fn Network.trim(edit self, id: DeviceId) {
   require id < @memory.size
 
-  claim never panics except [tally.one_more]
+  claim never panics
   claim @has_changed_only(id, old self)
     and identical(@memory[id].knowledge, old @memory[id].knowledge)
 
@@ -449,6 +449,7 @@ pub fn Network.trim(edit self, id: DeviceId) {
     run.start >= @memory[id].knowledge.held_by_all(author)
   }
 
+  proof history.leaves_room_to_count(@written, @memory[id].journal)
   @memory[id].trim()
   proof after_trim(old @memory[id], @memory[id], @flash)
 }

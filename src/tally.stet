@@ -12,9 +12,6 @@ pub const max_conditions = 300
 // Each device can write 2^56 entries, so a large fleet's notes need more than 64 bits to count.
 pub data Row { condition: Frozen<Text>, notes: i128 }
 
-// The one place where counting can panic, at 2^127 notes, since a count must never be inexact.
-pub fn one_more(notes: i128) -> i128 { notes + 1 }
-
 // The shortest conditions keep their rows. The choice can't depend on how often or when one was
 // noted: a condition that lost its row could then win it back, without its earlier count.
 fn comes_before(condition: Str, other: Str) -> Bool {
@@ -23,7 +20,7 @@ fn comes_before(condition: Str, other: Str) -> Bool {
 
 // The rows are ordered by `comes_before`.
 fn count_in(edit rows: List<Row>, condition: Frozen<Text>) {
-  proved require are_tidy(rows)
+  proved require are_tidy(rows) and are_at_most(rows, i128.max_value() - 1)
 
   claim are_tidy(rows)
   claim every other: Frozen<Text> {
@@ -34,9 +31,13 @@ fn count_in(edit rows: List<Row>, condition: Frozen<Text>) {
     }
   }
 
+  claim every most: i128 {
+    if are_at_most(old rows, most) { are_at_most(rows, most + 1) }
+  }
+
   at = rows.partition_point(row => comes_before(row.condition.value, condition.value))
   if at < rows.size and rows[at].condition == condition {
-    rows[at].notes = one_more(rows[at].notes)
+    rows[at].notes += 1
   } else if at < max_conditions {
     rows.truncate(max_conditions - 1)
     rows.insert(at, Row { condition, notes: 1 })
@@ -51,7 +52,8 @@ pub type SiteTally {
   earlier: Frozen<List<Row>>,
   batch: List<Frozen<Text>> = [],  // The conditions of the notes since then.
 }
-  claim are_tidy(@earlier.value) and @batch.size < batch_size and @notes >= 0
+  claim are_tidy(@earlier.value) and @batch.size < batch_size
+  claim are_at_most(@earlier.value, @notes - @batch.size)
 
 fn SiteTally.new() -> SiteTally { SiteTally { earlier: Frozen.of([]) } }
 
@@ -67,7 +69,7 @@ pub fn SiteTally.rows(self) -> List<Row> {
 }
 
 fn with_batch(earlier: [Row], batch: [Frozen<Text>]) -> List<Row> {
-  proved require are_tidy(earlier)
+  proved require are_tidy(earlier) and are_at_most(earlier, i128.max_value() - batch.size)
 
   claim are_tidy(result)
   claim every other: Frozen<Text> {
@@ -78,6 +80,10 @@ fn with_batch(earlier: [Row], batch: [Frozen<Text>]) -> List<Row> {
     }
   }
 
+  claim every most: i128 {
+    if are_at_most(earlier, most) { are_at_most(result, most + batch.size) }
+  }
+
   var rows = copy earlier
   for at, condition in batch {
     invariant every other: Frozen<Text> {
@@ -86,6 +92,10 @@ fn with_batch(earlier: [Row], batch: [Frozen<Text>]) -> List<Row> {
           are_right_about(rows, other, times + batch[..at].count_of(other))
         }
       }
+    }
+
+    invariant every most: i128 {
+      if are_at_most(earlier, most) { are_at_most(rows, most + at) }
     }
 
     count_in(edit rows, condition)
@@ -104,7 +114,7 @@ fn SiteTally.add(edit self, condition: Frozen<Text>) {
     }
   }
 
-  @notes = one_more(@notes)
+  @notes += 1
   @batch.push(condition)
   if @batch.size == batch_size {
     var rows = with_batch(@earlier.value, @batch)
@@ -119,7 +129,7 @@ pub type Tally {
   pub readonly notes: i128 = 0,
   pub readonly by_site: Frozen<Map<Site, Frozen<SiteTally>>>,
 }
-  claim every _, here in @by_site.value { here.notes > 0 }
+  claim @notes >= 0 and every _, here in @by_site.value { 0 < here.notes <= @notes }
 
 pub fn Tally.new() -> Tally { Tally { by_site: Frozen.of(Map()) } }
 
@@ -138,7 +148,9 @@ pub spec fn Tally.has_counted(self, entries: [Frozen<Entry>], before: Tally) -> 
 pub fn Tally.fold(edit self, entries: [Frozen<Entry>]) {
   claim @has_counted(entries, old self)
 
-  for entry in entries {
+  for at, entry in entries {
+    invariant @notes <= old @notes + at
+
     if entry.state.note is some(note) { @add(entry.site, note.condition) }
   }
 }
@@ -152,7 +164,7 @@ fn Tally.add(edit self, site: Site, condition: Frozen<Text>) {
     }
   }
 
-  @notes = one_more(@notes)
+  @notes += 1
   @by_site.edit_value(by_site => {
     by_site
       .get_or_insert_by(site, () => Frozen.of(SiteTally.new()))

@@ -29,6 +29,18 @@ pub proof fn counts_nothing_yet(history: History, journal: Journal) {
   claim history.explains_counted(journal)
 }
 
+// A summary has counted only notes that were written, so its tally is far from overflowing.
+pub proof fn leaves_room_to_count(history: History, journal: Journal) {
+  require history.explains(journal)
+
+  claim journal.counted.notes <= journal.log.size * Size.largest()
+
+  prove journal.counted.is_right_about(
+    :everything,
+    history.notes_among(journal.trimmed(), :everything),
+  )
+}
+
 // Nothing but trimming concerns what a summary has counted.
 proof fn counts_the_same(earlier: History, later: History, before: Journal, after: Journal) {
   require later.continues(earlier) and earlier.explains(before)

@@ -13,6 +13,11 @@ pub spec fn are_tidy(rows: [Row]) -> Bool {
   }
 }
 
+// Whether no condition's count is above `most`, including the 0 of those that have no row.
+spec fn are_at_most(rows: [Row], most: Int) -> Bool {
+  most >= 0 and every row in rows { row.notes <= most }
+}
+
 // Whether the rows are right about a condition that was noted so many `times`. Its count is exact,
 // and it's left out only if it was never noted, or if shorter ones have taken every row.
 pub spec fn are_right_about(rows: [Row], condition: Frozen<Text>, times: Int) -> Bool {
