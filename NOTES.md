@@ -1,15 +1,7 @@
 # Notes
 
 ## Open questions
-- Should a tally list every condition, however many a site has had? The ticket for `tally` asks for
-  a row for each. But a condition is any words, so a summary would grow with each newly worded note,
-  which rule 10 forbids. Rule 10 is kept: a site has at most 300 rows, and its other notes are
-  counted together. That's more rows than an ordinary season has notes, but the number is our choice
-  (`max_conditions` in src/tally.stet). To list them all, the owner would have to relax rule 10.
-- Is the memory for those rows acceptable? The ticket allows runs half as much again, and seasons
-  keep well within that. But each device has its own rows, so a script with thousands of different
-  conditions can take more: 30,000 of them, on 100 sites and 21 devices, take 21 MB where they took
-  4. A much lower limit would save that, but would leave rows out of ordinary tallies.
+None.
 
 ## Rules that must always hold
 1. An entry leaves a log only when every active device is known to hold it.
@@ -33,6 +25,8 @@
     trimmed, and whether or not they rejoined from a snapshot.
 13. Once a contact has ended in step, no crash makes either device forget a retirement or
     readmission that it then knew of.
+14. For any options, replaying a season's script ends with the same status and disputed notes as
+    the season's own report.
 
 ## Other rules
 - The fleet is fixed from the start. The station can write notes too, and can't be retired.

@@ -64,7 +64,13 @@ Ten years of 5 rangers take under a second, and a season of 200 takes 10 seconds
 grows with the cube of the fleet, so there can be at most 500 rangers, who take 2 GB. Each save
 copies the device's whole log and summary, so a run slows as they grow. Ten years with a lost device
 that's never retired take a second, twenty take 5, and noting and syncing 10,000 different sites
-takes 8.
+takes 8. Ten years of 30 rangers with a device that's never retired take minutes.
+
+A handover includes the retired device's deletions and settlements as well as its notes. They take
+effect like any others, though the contact only says how many entries were handed over.
+
+One seed can give different patrols under different options. So if two seasons differ only in
+`--retire-after`, some of the difference between their reports may still be chance.
 
 ## Disputes
 
@@ -211,7 +217,8 @@ print. They check:
 - that once all have met the station three times, they are active, agree and have empty logs
 
 A season's steps are tested against each of its options, and its whole report against a replay of
-its script. Wrong scripts and options are tested by examples.
+its script. With random options, a replay has to end with the report's status and disputed notes.
+Stray comments and quoted names are tested on random lines, and other mistakes by examples.
 
 ## Where things are
 
