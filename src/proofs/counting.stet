@@ -48,11 +48,6 @@ proof fn counts_the_same(earlier: History, later: History, before: Journal, afte
   require every author, run in before.log { after.log[author].start == run.start }
 
   claim later.explains_counted(after)
-
-  prove identical(after.trimmed(), before.trimmed())
-  prove every subject: Subject {
-    later.notes_among(before.trimmed(), subject) == earlier.notes_among(before.trimmed(), subject)
-  }
 }
 
 // Each author's notes up to `ends` are those that were trimmed, and then those in the log.

@@ -17,6 +17,8 @@ proof fn explains_added(history: History, before: Journal, after: Journal, runs:
   claim history.explains(after)
 
   counts_the_same(history, history, before, after)
+
+  // Neither side speaks of a deletion that it lacks, so nor do the two together.
   union_is_closed(history, before.log, runs, after.log)
   prove history.has_runs(after.log)
   prove every site: Site {
