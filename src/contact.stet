@@ -142,10 +142,13 @@ fn take_turns(edit fleet: Network, first: DeviceId, second: DeviceId, mishap: Mi
       return Outcome { ending: :crashed(to), messages }
     }
 
-    // The receiver may have no answer to give, so it can't count on the save that goes with one.
-    fleet.save_if_new_orders(to)
     fleet.trim(to)
-    if not owes_answer { return Outcome { ending: :finished, messages } }
+    if not owes_answer {
+      // A device that answers saves as it does so. One that doesn't still has to keep any orders.
+      fleet.save_if_new_orders(to)
+      return Outcome { ending: :finished, messages }
+    }
+
     swap(edit from, edit to)
   }
 }
