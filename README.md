@@ -76,8 +76,9 @@ One seed can give different patrols under different options. So if two seasons d
 
 A note is *open* on a device until that device holds a note or deletion on the same site whose
 writer already held it, or a settlement that closed it. An open note is *disputed* if the device
-reports nothing on its site, or reports a different condition whose day isn't later. Here Ben's note
-on the boma crosses Anna's deletion, and they disagree about the north fence on the same day:
+reports nothing on its site, or reports a different condition whose day isn't later. Conditions are
+compared exactly, and days as they're shown. Here Ben's note on the boma crosses Anna's deletion,
+and they disagree about the north fence on the same day:
 
     rangers anna ben
     note anna fence boma sagging

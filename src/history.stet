@@ -101,8 +101,8 @@ pub spec fn is_informed(entry: Frozen<Entry>, site: Site, entries: [Frozen<Entry
   }
 }
 
-// Whether `shown` is what these entries leave standing on `site`. This is the rule in NOTES.md, and
-// says nothing of how a device merges or trims.
+// Whether `shown` is what these entries leave standing on `site`. This is the rule in README.md and
+// NOTES.md, and says nothing of how a device merges or trims.
 pub spec fn is_standing(shown: Note?, site: Site, entries: [Frozen<Entry>]) -> Bool {
   // Nothing is made up or revived: the note was written, by someone who knew of every deletion.
   is_genuine = shown is none or any entry in entries {
@@ -125,7 +125,7 @@ pub spec fn History.holds(self, counts: [Size], entry: Frozen<Entry>) -> Bool {
 }
 
 // Whether `entry` is an open note for whoever holds each author's first `counts[author]` entries.
-// This is the rule in NOTES.md, and says nothing of logs or summaries.
+// This is the rule in README.md, and says nothing of logs or summaries.
 pub spec fn History.is_open(self, counts: [Size], entry: Frozen<Entry>) -> Bool {
   @holds(counts, entry)
     and entry.state.note is not none

@@ -1,5 +1,6 @@
 // Runs the fleet through long random histories, beside a model that's written from the rules in
-// NOTES.md. The model never trims or merges: it keeps every entry, and who really holds it.
+// README.md and NOTES.md. The model never trims or merges: it keeps every entry, and who really
+// holds it.
 import random
 import ./device { Mistake, Refusal }
 import ./ledger { Ledger }

@@ -5,7 +5,7 @@ import ./sites { Site }
 
 part proofs/tally
 
-// A condition is any words, and a site's summary mustn't grow with the entries written (rule 10 in
+// A condition is any words, and a site's summary mustn't grow with the entries written (rule 9 in
 // NOTES.md). So only this many have a count of their own. An ordinary season has fewer notes.
 pub const max_conditions = 300
 

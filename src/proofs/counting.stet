@@ -2,7 +2,7 @@
 part of history
 
 // How many notes `subject` has among each author's first `counts[author]` entries. This is the rule
-// in NOTES.md, and says nothing of logs or summaries.
+// in README.md, and says nothing of logs or summaries.
 pub spec fn History.notes_among(self, counts: [Size], subject: Subject) -> Int {
   // So it fits in an i128, whatever the size of the fleet.
   claim 0 <= result <= counts.size * Size.largest()
