@@ -1,6 +1,6 @@
-// Every entry that was ever written, for the models in network.tests and script.tests. It's written
-// from the rules in README.md and NOTES.md, and never trims or merges. A device holds a set of its
-// positions.
+// Every entry that was ever written, for the models in network.tests and plain_fleet.tests. It's
+// written from the rules in README.md and NOTES.md, and never trims or merges. A device holds a set
+// of its positions.
 import ./sites { DeviceId, Note, Site }
 
 pub data Written {

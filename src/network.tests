@@ -196,7 +196,7 @@ test "any history agrees with the model, and then settles" (seed: Int, devices: 
   _ = run_trial(seed, devices, 150)
 }
 
-test "so does a long one, in which devices rejoin many times" {
+test "a long history agrees with the model, though devices rejoin many times" {
   expect run_trial(each(0..3), 4, 1000) >= 10
 }
 
