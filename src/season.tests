@@ -1,6 +1,30 @@
-type Rangers = Int where 1 <= it <= 6
-type Fleet = Int where 1 <= it <= 10  // Enough rangers to run out of first names.
+type Rangers = Int where 1 <= it <= 10  // Enough to run out of first names.
 type Days = Int where 1 <= it <= 30
+
+// The generated options of a season that's small enough to play many times.
+data SmallSeason {
+  seed: Int,
+  rangers: Rangers,
+  days: Days,
+  breaks: Percent,
+  crashes: Percent,
+  lost: u8,
+  found_after: Days,
+  retire_after: Days,
+}
+
+fn SmallSeason.plan(self) -> Plan {
+  Plan {
+    seed: @seed,
+    rangers: @rangers,
+    days: @days,
+    breaks: @breaks,
+    crashes: @crashes,
+    lost: @lost % (@rangers + 1),
+    found_after: @found_after,
+    retire_after: @retire_after,
+  }
+}
 
 fn Season.log_size(self, id: DeviceId) -> Int { @world.fleet.memory[id].journal.log_size() }
 
@@ -11,26 +35,9 @@ fn played(plan: Plan) -> Season {
 }
 
 test "whatever goes wrong, those who gather at the station agree, and wait only for the missing" (
-  seed: Int,
-  rangers: Rangers,
-  days: Days,
-  breaks: Percent,
-  crashes: Percent,
-  lost: u8,
-  found_after: Days,
-  retire_after: Days,
+  options: SmallSeason,
 ) {
-  var season = played(Plan {
-    seed,
-    rangers,
-    days,
-    breaks,
-    crashes,
-    lost: lost % (rangers + 1),
-    found_after,
-    retire_after,
-  })
-
+  var season = played(options.plan())
   season.gather()
   fleet = season.world.fleet
   in_reach = season.rangers_in_reach()
@@ -43,7 +50,7 @@ test "whatever goes wrong, those who gather at the station agree, and wait only 
     expect own.blockers().is_empty() == (season.log_size(id) == 0)
   }
 
-  if in_reach.size == rangers {
+  if in_reach.size == options.rangers {
     expect fleet.memory[station].journal.held().sum() == season.totals.entries
   }
 }
@@ -85,26 +92,9 @@ fn from_last_status(printed: Str) -> Text {
 }
 
 test "with any options, a replay ends with the status and disputes of the season's report" (
-  seed: Int,
-  rangers: Fleet,
-  days: Days,
-  breaks: Percent,
-  crashes: Percent,
-  lost: u8,
-  found_after: Days,
-  retire_after: Days,
+  options: SmallSeason,
 ) {
-  plan = Plan {
-    seed,
-    rangers,
-    days,
-    breaks,
-    crashes,
-    lost: lost % (rangers + 1),
-    found_after,
-    retire_after,
-  }
-
+  plan = options.plan()
   expect from_last_status(script.run(as_script(plan))) == from_last_status(report(plan))
 }
 
