@@ -82,6 +82,73 @@ test "days are compared as shown, and writers are listed in the order named" {
     """
 }
 
+test "on the same day the longer chain of replaced notes stands, whatever else its rival held" {
+  steps = """
+    rangers anna ben cy
+    note anna fence north sagging
+    note ben fence north leaning
+    meet anna ben
+    note ben fence north down
+    note station fence north cut
+    note station fence north still cut
+    note station fence north mended
+    meet ben station
+    report station
+    disputes station
+    """
+  expect script.run(steps) == """
+    anna meets ben: in step after 3 messages
+    ben meets station: in step after 3 messages
+    station reports:
+    fence  north  mended  station, day 1
+    disputed: fence north
+
+    station has 1 disputed note:
+    fence  north  down  ben, day 1  against mended (station, day 1)
+
+
+    """
+}
+
+test "of two deletions that crossed, each cancels a note that knew only of the other" {
+  steps = """
+    rangers anna ben
+    note anna fence boma sagging
+    meet anna ben
+    delete anna fence boma
+    delete ben fence boma
+    day 2
+    note anna fence boma down
+    meet anna ben
+    report ben
+    disputes ben
+    note ben fence boma mended
+    meet ben anna
+    report anna
+    tally anna
+    """
+  expect script.run(steps) == """
+    anna meets ben: in step after 2 messages
+    anna meets ben: in step after 3 messages
+    ben reports nothing
+    disputed: fence boma
+
+    ben has 1 disputed note:
+    fence  boma  down  anna, day 2  against a deletion
+
+    ben meets anna: in step after 2 messages
+    anna reports:
+    fence  boma  mended  ben, day 2
+
+    anna has counted 3 notes:
+    fence  boma  down     1 note
+    fence  boma  mended   1 note
+    fence  boma  sagging  1 note
+
+
+    """
+}
+
 test "disputes outlast trimming, until they're settled or the site is noted again" {
   steps = """
     rangers anna ben

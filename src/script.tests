@@ -157,6 +157,13 @@ test "a site's name in quotes can't hide a cut fence" {
   }
 }
 
+test "a line's other mistakes come before a quoted site" {
+  expect run("rangers anna\nstatus\nnote cy fence \"east gate\" cut\n") fails BadLine {
+    number: 3,
+    problem: "there's no device called cy",
+  }
+}
+
 test "names that differ only in how an accent is encoded are two sites" {
   steps = "rangers anna\nnote anna fence h\u{f4}as cut\nnote anna fence ho\u{302}as intact\n"
   printed = run(steps + "report anna")

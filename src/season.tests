@@ -137,6 +137,36 @@ test "a season's script ends with the last calls of the rangers within reach" {
     """
 }
 
+test "a season's script has the heading of the last calls even with nobody in reach" {
+  expect as_script(Plan { rangers: 2, lost: 2, days: 4, seed: 3 }) == """
+    rangers anna ben
+
+    # anna goes missing
+    # ben goes missing
+    day 1
+    note anna waterhole olifantsbad low
+
+    day 2
+    note anna fence galton down
+    note ben fence ombika intact
+
+    day 3
+    note anna waterhole halali pump broken
+    note ben fence east-gate cut
+
+    day 4
+
+    status
+    report station
+
+    # last calls at the station
+
+    status
+    disputes station
+
+    """
+}
+
 // Every step of a season, with its day.
 fn steps_of(plan: Plan) -> List<(Int, Step)> {
   var season = Season.new(plan), steps = List<(Int, Step)>()
@@ -314,6 +344,36 @@ test "a season's report shows what its script does, day by day" {
   }
 
   expect report(plan) == expected_report(plan)
+}
+
+test "a season's report has a row for a loss, a retirement and a return" {
+  plan = Plan { rangers: 2, days: 12, seed: 4, retire_after: 3, found_after: 6 }
+  expect report(plan) == """
+    Entries in each device's log
+    day  station  anna  ben  station waits most for  news
+      3        1     4    3  ben 1                   anna goes missing
+      6        0     5    6  -                       anna is retired
+      7        0     5    0  -
+      9        3     3    0  ben 3                   anna is found; anna hands over 3 entries and rejoins from a snapshot
+     12        0     2    2  -
+
+    Entries written: 15. Contacts: 12, of which 1 broke and 2 ended in a crash.
+
+    At the end of day 12
+    device   standing  log  summary  waiting for
+    station  active      0        7  -
+    anna     active      2        7  station 2
+    ben      active      2        7  station 2
+
+    Once every ranger within reach has caught up at the station
+    device   standing  log  summary  waiting for
+    station  active      0        8  -
+    anna     active      0        8  -
+    ben      active      0        8  -
+
+    station has no disputed notes
+
+    """
 }
 
 test "a season ends with the station's disputes, none of them settled" {

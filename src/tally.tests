@@ -300,6 +300,29 @@ test "counts have commas from 1,000" {
     """
 }
 
+test "a longer condition loses its row to 300 shorter ones, even if it was noted most" {
+  posts = List.filled_by(300, at => "note anna fence north post {100 + at}\n").join("")
+  steps = """
+    note anna fence north cut by elephants
+    note anna fence north cut by elephants
+    note anna fence north cut
+    note anna waterhole goas dry
+    meet anna station
+    tally station
+    """
+  rows = List.filled_by(299, at => "fence      north  post {100 + at}  1 note")
+  expect script.run("rangers anna\n{posts}{steps}") == """
+    anna meets station: in step after 2 messages
+    station has counted 304 notes:
+    fence      north  cut       1 note
+    {rows.join("\n")}
+    waterhole  goas   dry       1 note
+    not listed: 3 more notes on fence north
+
+
+    """
+}
+
 test "a tally says what it doesn't list, without a name's control characters" {
   notes = List.filled_by(301, at => "note anna fence a\u{1b}b post {at}\n").join("")
   printed = script.run("rangers anna\n{notes}tally anna")
