@@ -3,6 +3,7 @@
 // says exactly what a journal holds.
 import ./open_notes { OpenNotes }
 import ./sites { DeviceId, Note, Site, SiteState }
+import ./summary { Summary, merge_into, state_in }
 import ./tally { Tally }
 
 part proofs/journal
@@ -63,6 +64,16 @@ pub fn Run.after(self, count: Size) -> Run {
   Run { start: @start + skipped, entries: copy @entries[skipped..] }
 }
 
+// Drops what this run has of its author's first `count` entries.
+fn Run.drop_before(edit self, count: Size) {
+  require @start <= count <= @end()
+
+  claim @start == count and @end() == (old self).end() and is_tail(self, old self)
+
+  @entries.remove_range(0, count - @start)
+  @start = count
+}
+
 // Whether `tails` is what's left of `runs` when some entries are taken from the front of each.
 pub spec fn are_tails(tails: [Run], runs: [Run]) -> Bool {
   tails.size == runs.size and every author, tail in tails { is_tail(tail, runs[author]) }
@@ -74,10 +85,7 @@ spec fn is_tail(tail: Run, run: Run) -> Bool {
 }
 
 pub type Journal {
-  pub readonly summary: Map<Site, SiteState> = Map(),
-  // The trimmed notes that no trimmed entry closes.
-  pub readonly kept: OpenNotes = OpenNotes.new(),
-  pub readonly counted: Tally = Tally.new(),  // Of the trimmed notes.
+  pub readonly summary: Summary = Summary.new(),
   pub readonly log: List<Run>,  // One run for each author. What came before it is in the summary.
 }
 
@@ -96,10 +104,6 @@ pub spec fn Journal.trimmed(self) -> [Size] { @log.map(run => run.start) }
 
 pub fn Journal.log_size(self) -> Int { @log.sum(run => run.entries.size) }
 
-fn state_in(states: Map<Site, SiteState>, site: Site) -> SiteState {
-  states.get(site) else SiteState {}
-}
-
 pub spec fn covers_entries(bound: SiteState, site: Site, entries: [Frozen<Entry>]) -> Bool {
   every entry in entries {
     if entry.site == site { bound.covers(entry.state) }
@@ -112,7 +116,7 @@ pub spec fn covers_runs(bound: SiteState, site: Site, runs: [Run]) -> Bool {
 
 // Whether the journal says nothing about `site` that `bound` doesn't cover.
 pub spec fn Journal.is_covered(self, site: Site, bound: SiteState) -> Bool {
-  bound.covers(state_in(@summary, site)) and covers_runs(bound, site, @log)
+  bound.covers(state_in(@summary.states, site)) and covers_runs(bound, site, @log)
 }
 
 // Whether `state` is all that the summary and the log say about `site`, and no more.
@@ -136,23 +140,10 @@ pub spec fn are_ignorant(runs: [Run], site: Site, state: SiteState) -> Bool {
   }
 }
 
-fn fold(edit states: Map<Site, SiteState>, entries: [Frozen<Entry>]) {
-  claim every site: Site {
-    every bound: SiteState {
-      bound.covers(state_in(states, site))
-        == (bound.covers(state_in(old states, site)) and covers_entries(bound, site, entries))
-    }
-  }
-
-  for entry in entries {
-    states[entry.site] = state_in(states, entry.site).merged(entry.state)
-  }
-}
-
 pub fn Journal.state_of(self, site: Site) -> SiteState {
   claim @amounts_to(site, result)
 
-  var state = state_in(@summary, site)
+  var state = state_in(@summary.states, site)
   for run in @log {
     spec earlier = state
     for at, entry in run.entries {
@@ -174,16 +165,17 @@ pub fn Journal.conditions(self) -> Map<Site, Note> {
     any state: SiteState { @amounts_to(site, state) and result.get(site) == state.note }
   }
 
-  var states = @summary
+  var states = @summary.states
   for author, run in @log {
     invariant every site: Site {
       every bound: SiteState {
         bound.covers(state_in(states, site))
-          == (bound.covers(state_in(@summary, site)) and covers_runs(bound, site, @log[..author]))
+          == (bound.covers(state_in(@summary.states, site))
+            and covers_runs(bound, site, @log[..author]))
       }
     }
 
-    fold(edit states, run.entries)
+    merge_into(edit states, run.entries)
   }
 
   var notes = Map<Site, Note>()
@@ -209,7 +201,7 @@ pub spec fn Journal.logs(self, entry: Frozen<Entry>, counts: [Size]) -> Bool {
 
 // Whether `entry` is open, going by the summary and by the log as far as `counts`.
 pub spec fn Journal.leaves_open(self, counts: [Size], entry: Frozen<Entry>) -> Bool {
-  (@kept.has(entry) or @logs(entry, counts))
+  (@summary.open_notes.has(entry) or @logs(entry, counts))
     and entry.state.note is not none
     and every other: Frozen<Entry> { not (@logs(other, counts) and other.closes(entry)) }
 }
@@ -225,7 +217,7 @@ pub fn Journal.open_notes(self) -> OpenNotes {
     }
   }
 
-  var open = @kept
+  var open = @summary.open_notes
   open.fold(@entries_before(@held()))
   open
 }
@@ -240,7 +232,10 @@ pub fn Journal.open_notes_on(self, site: Site) -> List<Frozen<Entry>> {
     }
   }
 
-  open_notes.left_open(@kept.on(site), @entries_before(@held()).filter(entry => entry.site == site))
+  open_notes.left_open(
+    @summary.open_notes.on(site),
+    @entries_before(@held()).filter(entry => entry.site == site),
+  )
 }
 
 // The log's entries among each author's first `counts[author]`, once each.
@@ -254,10 +249,10 @@ pub spec fn Journal.logged(self, counts: [Size]) -> [Frozen<Entry>] {
 // A note is either in the log or already counted, and never both.
 pub fn Journal.tally(self) -> Tally {
   claim every counts: List<Size> {
-    if @ends_at(counts) { result.has_counted(@logged(counts), @counted) }
+    if @ends_at(counts) { result.has_counted(@logged(counts), @summary.tally) }
   }
 
-  var counted = @counted
+  var counted = @summary.tally
   counted.fold(@entries_before(@held()))
   counted
 }
@@ -285,8 +280,6 @@ pub spec fn Journal.latest(self, author: DeviceId) -> Frozen<Entry> {
 // Whether this is `before` with one more entry by `author`.
 pub spec fn Journal.has_appended(self, author: DeviceId, before: Journal) -> Bool {
   identical(@summary, before.summary)
-    and identical(@kept, before.kept)
-    and identical(@counted, before.counted)
     and author < @log.size
     and @log.size == before.log.size
     and identical(@log, before.log.with_item_at(author, @log[author]))
@@ -355,8 +348,6 @@ pub fn Journal.connects_to(self, runs: [Run]) -> Bool {
 // Whether this is `before` with the entries of `runs` that it lacked.
 pub spec fn Journal.has_added(self, runs: [Run], before: Journal) -> Bool {
   identical(@summary, before.summary)
-    and identical(@kept, before.kept)
-    and identical(@counted, before.counted)
     and @log.size == before.log.size
     and before.connects_to(runs)
     and (every author, run in before.log {
@@ -404,16 +395,17 @@ pub fn Journal.trim(edit self, counts: [Size]) {
   }
 
   claim every site: Site { @conditions().get(site) == (old self).conditions().get(site) }
-  claim every entry: Frozen<Entry> { @kept.has(entry) == (old self).leaves_open(counts, entry) }
-  claim @counted.has_counted((old self).logged(counts), old @counted)
+  claim every entry: Frozen<Entry> {
+    @summary.open_notes.has(entry) == (old self).leaves_open(counts, entry)
+  }
+
+  claim @summary.tally.has_counted((old self).logged(counts), old @summary.tally)
   claim are_tails(@log, old @log)
   claim every author, run in old @log {
     @log[author].start == max(run.start, counts[author]) and @log[author].end() == run.end()
   }
 
-  leaving = @entries_before(counts)
-  @kept.fold(leaving)
-  @counted.fold(leaving)
+  @summary.fold(@entries_before(counts))
   for author, count in counts {
     invariant are_tails(@log, old @log)
     invariant every other, run in old @log {
@@ -422,31 +414,6 @@ pub fn Journal.trim(edit self, counts: [Size]) {
           == if other < author { max(run.start, counts[other]) } else { run.start }
     }
 
-    invariant every site: Site {
-      every bound: SiteState {
-        @is_covered(site, bound) == (old self).is_covered(site, bound)
-      }
-    }
-
-    if count > @log[author].start { @trim_run(author, count) }
+    if count > @log[author].start { @log[author].drop_before(count) }
   }
-}
-
-fn Journal.trim_run(edit self, author: DeviceId, count: Size) {
-  require author < @log.size and @log[author].start <= count <= @log[author].end()
-
-  claim every site: Site {
-    every bound: SiteState {
-      @is_covered(site, bound) == (old self).is_covered(site, bound)
-    }
-  }
-
-  claim @log == (old @log).with_item_at(author, @log[author])
-  claim @log[author].start == count and @log[author].end() == (old @log[author]).end()
-  claim is_tail(@log[author], old @log[author])
-
-  edit run = @log[author]
-  fold(edit @summary, run.entries[..count - run.start])
-  run.entries.remove_range(0, count - run.start)
-  run.start = count
 }

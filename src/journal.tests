@@ -32,8 +32,9 @@ test "the summary has one line for each site, however many entries went into it"
   var journal = sample()
   for _ in 0..100 { journal.note(1, okau, "dry") }
   journal.trim([2, 102])
-  expect journal.log_size() == 0 and journal.summary.size == 2
-  expect journal.kept.on(okau).size == 1 and journal.kept.on(north).is_empty()
+  expect journal.log_size() == 0 and journal.summary.states.size == 2
+  expect journal.summary.open_notes.on(okau).size == 1
+    and journal.summary.open_notes.on(north).is_empty()
 }
 
 test "notes that crossed stay open, trimmed or not, until a writer has held them" {

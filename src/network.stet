@@ -216,7 +216,7 @@ pub proof fn keeps_one_each(
 
   spec own = fleet.memory[id].journal
 
-  require own.kept.has(first) and own.kept.has(second)
+  require own.summary.open_notes.has(first) and own.summary.open_notes.has(second)
   require first.site == second.site and first.author == second.author
 
   claim identical(first, second)

@@ -133,7 +133,7 @@ fn Trial.check(self) {
         == @model.ledger.times_noted(@model.memory[id], site)
 
       // However much has been written, the summary keeps at most one note by each device.
-      kept = own.journal.kept.on(site)
+      kept = own.journal.summary.open_notes.on(site)
       expect Set.of(kept.map(entry => entry.author)).size == kept.size
     }
 

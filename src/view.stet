@@ -22,7 +22,7 @@ pub fn status(fleet: Network, names: [Text]) -> Text {
       names[id],
       standing,
       "{own.journal.log_size()}",
-      "{own.journal.summary.size}",
+      "{own.journal.summary.states.size}",
       blockers(own, names),
     ])
   }

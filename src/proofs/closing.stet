@@ -30,7 +30,7 @@ spec fn History.is_cut(self, counts: [Size]) -> Bool {
 pub spec fn History.explains_kept(self, journal: Journal) -> Bool {
   opaque
   @is_cut(journal.trimmed()) and every entry: Frozen<Entry> {
-    journal.kept.has(entry) == @is_open(journal.trimmed(), entry)
+    journal.summary.open_notes.has(entry) == @is_open(journal.trimmed(), entry)
   }
 }
 
@@ -91,7 +91,9 @@ pub proof fn keeps_after_trim(
     after.log[author].start == max(run.start, counts[author]) and counts[author] <= run.end()
   }
 
-  require every entry: Frozen<Entry> { after.kept.has(entry) == before.leaves_open(counts, entry) }
+  require every entry: Frozen<Entry> {
+    after.summary.open_notes.has(entry) == before.leaves_open(counts, entry)
+  }
 
   claim history.explains_kept(after)
 
@@ -147,7 +149,7 @@ pub proof fn still_keeps(earlier: History, later: History) {
 }
 
 pub proof fn keeps_the_same(history: History, before: Journal, after: Journal) {
-  require history.explains_kept(before) and identical(after.kept, before.kept)
+  require history.explains_kept(before) and identical(after.summary, before.summary)
   require after.log.size == before.log.size
   require every author, run in before.log { after.log[author].start == run.start }
 

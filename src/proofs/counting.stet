@@ -18,12 +18,12 @@ pub spec fn History.notes_among(self, counts: [Size], subject: Subject) -> Int {
 spec fn History.explains_counted(self, journal: Journal) -> Bool {
   opaque
   every subject: Subject {
-    journal.counted.is_right_about(subject, @notes_among(journal.trimmed(), subject))
+    journal.summary.tally.is_right_about(subject, @notes_among(journal.trimmed(), subject))
   }
 }
 
 pub proof fn counts_nothing_yet(history: History, journal: Journal) {
-  require journal.counted.notes == 0 and journal.counted.by_site.is_empty()
+  require journal.summary.tally.notes == 0 and journal.summary.tally.by_site.is_empty()
   require every run in journal.log { run.start == 0 }
 
   claim history.explains_counted(journal)
@@ -33,9 +33,9 @@ pub proof fn counts_nothing_yet(history: History, journal: Journal) {
 pub proof fn leaves_room_to_count(history: History, journal: Journal) {
   require history.explains(journal)
 
-  claim journal.counted.notes <= journal.log.size * Size.largest()
+  claim journal.summary.tally.notes <= journal.log.size * Size.largest()
 
-  prove journal.counted.is_right_about(
+  prove journal.summary.tally.is_right_about(
     :everything,
     history.notes_among(journal.trimmed(), :everything),
   )
@@ -44,7 +44,7 @@ pub proof fn leaves_room_to_count(history: History, journal: Journal) {
 // Nothing but trimming concerns what a summary has counted.
 proof fn counts_the_same(earlier: History, later: History, before: Journal, after: Journal) {
   require later.continues(earlier) and earlier.explains(before)
-  require identical(after.counted, before.counted) and after.log.size == before.log.size
+  require identical(after.summary, before.summary) and after.log.size == before.log.size
   require every author, run in before.log { after.log[author].start == run.start }
 
   claim later.explains_counted(after)
@@ -89,7 +89,8 @@ pub proof fn counts_as_written(
   ends: [Size],
   counted: Tally,
 ) {
-  require history.explains(journal) and counted.has_counted(journal.logged(counts), journal.counted)
+  require history.explains(journal)
+    and counted.has_counted(journal.logged(counts), journal.summary.tally)
   require counts.size == journal.log.size and ends.size == journal.log.size
   require every author, run in journal.log {
     ends[author] == max(run.start, counts[author]) and ends[author] <= run.end()

@@ -85,8 +85,8 @@ pub spec fn Device.has_received(self, message: Message, before: Device) -> Bool 
       }
     })
     and identical(
-      @journal.kept,
-      if message.body is :snapshot(whole) { whole.kept } else { before.journal.kept },
+      @journal.summary,
+      if message.body is :snapshot(whole) { whole.summary } else { before.journal.summary },
     )
     and every author, run in @journal.log {
       run.start

@@ -34,7 +34,7 @@ pub proof fn after_trim(before: Journal, after: Journal, counts: [Size]) {
     after.log[author].start == max(run.start, counts[author])
   }
 
-  require after.counted.has_counted(before.logged(counts), before.counted)
+  require after.summary.tally.has_counted(before.logged(counts), before.summary.tally)
   require every site: Site {
     every bound: SiteState {
       after.is_covered(site, bound) == before.is_covered(site, bound)
@@ -44,7 +44,7 @@ pub proof fn after_trim(before: Journal, after: Journal, counts: [Size]) {
   claim every history: History {
     if history.explains(before) { history.explains(after) }
   } by {
-    counts_as_written(history, before, counts, after.trimmed(), after.counted)
+    counts_as_written(history, before, counts, after.trimmed(), after.summary.tally)
   }
 }
 
