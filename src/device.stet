@@ -1,8 +1,9 @@
 // The rules that each device follows. They use no radio, clock or storage: whoever runs a device
 // has to save it before sending a message that it has made, as src/network.stet does.
 import ./disputes
+import ./entries { Action, Entry, includes }
 import ./history { History }
-import ./journal { Entry, Journal, Run }
+import ./journal { Journal, Run }
 import ./knowledge { Knowledge, station }
 import ./sites { DeviceId, Note, Site, SiteState }
 
@@ -91,7 +92,7 @@ pub fn Device.note(edit self, site: Site, condition: Str, today: Int) {
   claim @journal.conditions().get(site) is some(shown) and shown.condition.value == condition
 
   state = @journal.state_of(site)
-  @write(site, state.noted(@id(), today, condition), @journal.held())
+  @write(site, :note(state.noted(@id(), today, condition)), @journal.held())
   proof journal.shows_latest(old @journal, @journal, @id(), state)
 }
 
@@ -107,7 +108,7 @@ pub fn Device.delete(edit self, site: Site) {
 
   state = @journal.state_of(site)
   if state.note is none { fail Mistake.nothing_to_delete }
-  @write(site, state.deleted(@id()), @journal.held())
+  @write(site, :deletion(state.deleted(@id())), @journal.held())
   proof journal.shows_latest(old @journal, @journal, @id(), state)
 }
 
@@ -127,16 +128,14 @@ pub fn Device.settle(edit self, site: Site) {
   state = @journal.state_of(site)
   disputed = @disputed_on(site, state.note)
   if disputed.is_empty() { fail Mistake.nothing_to_settle }
-  prove journal.includes(disputed, disputed[0])
-  prove every note in disputed { journal.includes(disputed, note) }
-  @write(site, SiteState {}, counts_through(disputed, @knowledge.devices()))
+  prove includes(disputed, disputed[0])
+  prove every note in disputed { includes(disputed, note) }
+  @write(site, :settlement, counts_through(disputed, @knowledge.devices()))
   prove @has_closed_disputes(site, state.note, old self)
 }
 
 fn Device.disputed_on(self, site: Site, reported: Note?) -> List<Frozen<Entry>> {
-  claim every entry: Frozen<Entry> {
-    journal.includes(result, entry) == @disputes(entry, site, reported)
-  }
+  claim every entry: Frozen<Entry> { includes(result, entry) == @disputes(entry, site, reported) }
 
   disputes.among(@journal.open_notes_on(site), reported)
 }
@@ -162,8 +161,8 @@ fn counts_through(notes: [Frozen<Entry>], devices: Size) -> List<Size> {
   })
 }
 
-fn Device.write(edit self, site: Site, take state: SiteState, take closes: List<Size>) {
-  @journal.append(@knowledge.owner, site, state, closes)
+fn Device.write(edit self, site: Site, take action: Action, take closes: List<Size>) {
+  @journal.append(@knowledge.owner, site, action, closes)
   @knowledge.count_own_entry()
 }
 

@@ -1,5 +1,6 @@
 // Which open notes the warden needs to see.
-import ./journal { Entry, Journal, includes }
+import ./entries { Entry, includes }
+import ./journal { Journal }
 import ./open_notes { OpenNotes }
 import ./sites { Note, Site }
 
@@ -13,14 +14,14 @@ fn is_disputed(note: Note, reported: Note?) -> Bool {
 pub fn among(open: [Frozen<Entry>], reported: Note?) -> List<Frozen<Entry>> {
   claim every entry: Frozen<Entry> {
     includes(result, entry)
-      == (includes(open, entry) and entry.state.note is not none and not gives_way(entry, reported))
+      == (includes(open, entry) and entry.action is :note(_) and not gives_way(entry, reported))
   }
 
-  open.filter(entry => entry.state.note is some(note) and is_disputed(note, reported))
+  open.filter(entry => entry.note() is some(note) and is_disputed(note, reported))
 }
 
 pub spec fn gives_way(entry: Frozen<Entry>, reported: Note?) -> Bool {
-  entry.state.note is some(note)
+  entry.state().note is some(note)
     and reported is some(shown)
     and (shown.condition == note.condition or shown.day > note.day)
 }

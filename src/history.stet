@@ -1,6 +1,7 @@
 // Every entry that the fleet has ever written. No device stores this, and it's never built. It lets
 // a claim say which entries a journal or a message holds, and not just how many.
-import ./journal { Entry, Journal, Run, covers_entries }
+import ./entries { Entry, covers_entries }
+import ./journal { Journal, Run }
 import ./knowledge { Knowledge }
 import ./sites { DeviceId, Note, Site, SiteState }
 import ./tally { Subject, Tally }
@@ -37,7 +38,7 @@ pub spec fn History.is_covered(self, runs: [Run], site: Site, bound: SiteState) 
   every author, written in @by_author {
     every position, entry in written {
       if author < runs.size and position < runs[author].end() and entry.site == site {
-        bound.covers(entry.state)
+        bound.covers(entry.state())
       }
     }
   }
@@ -80,7 +81,7 @@ pub spec fn History.has_heard_what_is_held(self, entry: Frozen<Entry>, journal: 
   journal.log.size == @by_author.size and every author, written in @by_author {
     every position, other in written {
       if other.is_deletion(entry.site) {
-        entry.state.knows_deletions_of(other.state) == (position < journal.log[author].end())
+        entry.state().knows_deletions_of(other.state()) == (position < journal.log[author].end())
       }
     }
   }
@@ -89,7 +90,7 @@ pub spec fn History.has_heard_what_is_held(self, entry: Frozen<Entry>, journal: 
 pub spec fn History.has_not_heard_of(self, deletion: Frozen<Entry>) -> Bool {
   every written in @by_author {
     every entry in written {
-      if entry.site == deletion.site { not entry.state.knows_deletions_of(deletion.state) }
+      if entry.site == deletion.site { not entry.state().knows_deletions_of(deletion.state()) }
     }
   }
 }
@@ -97,7 +98,7 @@ pub spec fn History.has_not_heard_of(self, deletion: Frozen<Entry>) -> Bool {
 // Whether this entry is about `site`, and its writer had heard of all its deletions in `entries`.
 pub spec fn is_informed(entry: Frozen<Entry>, site: Site, entries: [Frozen<Entry>]) -> Bool {
   entry.site == site and every other in entries {
-    if other.site == site { entry.state.knows_deletions_of(other.state) }
+    if other.site == site { entry.state().knows_deletions_of(other.state()) }
   }
 }
 
@@ -106,12 +107,12 @@ pub spec fn is_informed(entry: Frozen<Entry>, site: Site, entries: [Frozen<Entry
 pub spec fn is_standing(shown: Note?, site: Site, entries: [Frozen<Entry>]) -> Bool {
   // Nothing is made up or revived: the note was written, by someone who knew of every deletion.
   is_genuine = shown is none or any entry in entries {
-    is_informed(entry, site, entries) and entry.state.note == shown
+    is_informed(entry, site, entries) and entry.state().note == shown
   }
 
   // And no note is lost: every such note stands, unless a later one does.
   is_genuine and every entry in entries {
-    if is_informed(entry, site, entries) and entry.state.note is some(note) {
+    if is_informed(entry, site, entries) and entry.state().note is some(note) {
       shown is some(standing) and standing >= note
     }
   }
@@ -128,7 +129,7 @@ pub spec fn History.holds(self, counts: [Size], entry: Frozen<Entry>) -> Bool {
 // This is the rule in README.md, and says nothing of logs or summaries.
 pub spec fn History.is_open(self, counts: [Size], entry: Frozen<Entry>) -> Bool {
   @holds(counts, entry)
-    and entry.state.note is not none
+    and entry.action is :note(_)
     and every other: Frozen<Entry> { not (@holds(counts, other) and other.closes(entry)) }
 }
 

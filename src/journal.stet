@@ -1,57 +1,13 @@
 // A device's history: a log of recent entries, and a summary into which the older ones were folded.
 // Each author's entries are held in the order written, with no gaps, so one count for each author
 // says exactly what a journal holds.
+import ./entries { Action, Entry, covers_entries, includes }
 import ./open_notes { OpenNotes }
 import ./sites { DeviceId, Note, Site, SiteState }
 import ./summary { Summary, merge_into, state_in }
 import ./tally { Tally }
 
 part proofs/journal
-
-// A note, a deletion or a settlement.
-pub data Entry {
-  author: DeviceId,
-  position: Size,  // How many entries its author wrote before it.
-  site: Site,
-
-  // The state in which its author left the site. A settlement's is blank, so it adds nothing.
-  state: SiteState,
-
-  // It closes the site's notes among each author's first so many entries. For a note or a deletion,
-  // that's all that its writer held. The writer's own count is kept apart, and is 0 in the list, so
-  // that the entries written between two contacts can share one list.
-  closes_own: Size,
-  closes_others: Frozen<List<Size>>,
-}
-
-// Whether this is one of each author's first `counts[author]` entries.
-pub fn Entry.is_among(self, counts: [Size]) -> Bool {
-  @author < counts.size and @position < counts[@author]
-}
-
-// How many of `author`'s first entries this one closes, if they're notes on its site.
-pub spec fn Entry.reach(self, author: Int) -> Int {
-  max(if author == @author { @closes_own } else { 0 }, @closes_others.get(author) else 0)
-}
-
-pub spec fn Entry.closes(self, note: Frozen<Entry>) -> Bool {
-  note.site == @site and note.position < @reach(note.author)
-}
-
-pub spec fn includes(entries: [Frozen<Entry>], entry: Frozen<Entry>) -> Bool {
-  any other in entries { identical(other, entry) }
-}
-
-pub spec fn Entry.is_note(self, site: Site, author: DeviceId, condition: Str) -> Bool {
-  @site == site
-    and @state.note is some(note)
-    and note.author == author
-    and note.condition.value == condition
-}
-
-pub spec fn Entry.is_deletion(self, site: Site) -> Bool { @site == site and @state.is_deletion() }
-
-pub spec fn Entry.is_settlement(self, site: Site) -> Bool { @site == site and @state.is_blank() }
 
 // Consecutive entries by one author, who wrote `start` others before them.
 pub data Run { start: Size = 0, entries: List<Frozen<Entry>> = [] }
@@ -104,12 +60,6 @@ pub spec fn Journal.trimmed(self) -> [Size] { @log.map(run => run.start) }
 
 pub fn Journal.log_size(self) -> Int { @log.sum(run => run.entries.size) }
 
-pub spec fn covers_entries(bound: SiteState, site: Site, entries: [Frozen<Entry>]) -> Bool {
-  every entry in entries {
-    if entry.site == site { bound.covers(entry.state) }
-  }
-}
-
 pub spec fn covers_runs(bound: SiteState, site: Site, runs: [Run]) -> Bool {
   every run in runs { covers_entries(bound, site, run.entries) }
 }
@@ -135,7 +85,9 @@ pub spec fn Journal.must_stay_deleted(self, site: Site, runs: [Run]) -> Bool {
 pub spec fn are_ignorant(runs: [Run], site: Site, state: SiteState) -> Bool {
   every run in runs {
     every entry in run.entries {
-      entry.site != site or entry.state.note is none or not entry.state.knows_deletions_of(state)
+      entry.site != site
+        or entry.action is not :note(_)
+        or not entry.state().knows_deletions_of(state)
     }
   }
 }
@@ -152,7 +104,9 @@ pub fn Journal.state_of(self, site: Site) -> SiteState {
           == (bound.covers(earlier) and covers_entries(bound, site, run.entries[..at]))
       }
 
-      if entry.site == site { state = state.merged(entry.state) }
+      if entry.site == site and entry.written_state() is some(written) {
+        state = state.merged(written)
+      }
     }
   }
 
@@ -202,7 +156,7 @@ pub spec fn Journal.logs(self, entry: Frozen<Entry>, counts: [Size]) -> Bool {
 // Whether `entry` is open, going by the summary and by the log as far as `counts`.
 pub spec fn Journal.leaves_open(self, counts: [Size], entry: Frozen<Entry>) -> Bool {
   (@summary.open_notes.has(entry) or @logs(entry, counts))
-    and entry.state.note is not none
+    and entry.action is :note(_)
     and every other: Frozen<Entry> { not (@logs(other, counts) and other.closes(entry)) }
 }
 
@@ -293,26 +247,26 @@ pub spec fn Journal.has_appended(self, author: DeviceId, before: Journal) -> Boo
 // Whether `author` wrote this entry knowing just what the journal says about its site.
 pub spec fn Journal.is_followed_by(self, entry: Frozen<Entry>, author: DeviceId) -> Bool {
   any seen: SiteState {
-    @amounts_to(entry.site, seen) and entry.state.follows(seen, author)
+    @amounts_to(entry.site, seen) and entry.state().follows(seen, author)
   }
 }
 
 // Whether `author` could write this entry next. A settlement says nothing about its site's state.
 pub spec fn Journal.allows(self, entry: Frozen<Entry>, author: DeviceId) -> Bool {
-  entry.state.is_blank() or @is_followed_by(entry, author)
+  entry.action is :settlement or @is_followed_by(entry, author)
 }
 
 pub fn Journal.append(
   edit self,
   author: DeviceId,
   site: Site,
-  take state: SiteState,
+  take action: Action,
   take closes: List<Size>,
 ) {
   require author < @log.size and closes.size == @log.size
 
   claim @has_appended(author, old self)
-  claim @latest(author).site == site and identical(@latest(author).state, old state)
+  claim @latest(author).site == site and identical(@latest(author).action, old action)
   claim every other, count in old closes { @latest(author).reach(other) == count }
 
   edit run = @log[author]
@@ -323,7 +277,7 @@ pub fn Journal.append(
     Frozen.of(closes)
   }
 
-  entry = Entry { author, position: run.end(), site, state, closes_own, closes_others }
+  entry = Entry { author, position: run.end(), site, action, closes_own, closes_others }
   run.entries.push(Frozen.of(entry))
 }
 

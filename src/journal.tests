@@ -2,11 +2,11 @@ const okau = Site { kind: :waterhole, name: "okau" }
 const north = Site { kind: :fence, name: "north" }
 
 fn Journal.note(edit self, author: DeviceId, site: Site, condition: Str) {
-  @append(author, site, @state_of(site).noted(author, 1, condition), @held())
+  @append(author, site, :note(@state_of(site).noted(author, 1, condition)), @held())
 }
 
 fn Journal.delete(edit self, author: DeviceId, site: Site) {
-  @append(author, site, @state_of(site).deleted(author), @held())
+  @append(author, site, :deletion(@state_of(site).deleted(author)), @held())
 }
 
 // Two authors take turns, so that trimming only one of them folds entries out of order.
@@ -45,10 +45,7 @@ test "notes that crossed stay open, trimmed or not, until a writer has held them
   journal.add(other.log)
   counts: [Size; 2] = [each(0..2), each(0..3)]
   journal.trim(counts)
-  expect journal.open_notes()
-      .on(north)
-      .filter_map(entry => entry.state.note?.condition.value)
-      .sorted()
+  expect journal.open_notes().on(north).filter_map(entry => entry.note()?.condition.value).sorted()
     == ["cut", "down"]
 
   journal.delete(0, north)

@@ -3,8 +3,9 @@
 // point.
 import ./device { Device, Message, Refusal }
 import ./disputes
+import ./entries { Entry }
 import ./history { History }
-import ./journal { Entry, Run }
+import ./journal { Run }
 import ./knowledge { Knowledge, station }
 import ./sites { DeviceId, Note, Site, SiteState }
 import ./tally { Subject }

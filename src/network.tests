@@ -125,7 +125,7 @@ fn Trial.check(self) {
     expect counted.notes == @model.ledger.notes(@model.memory[id].keys()).size
     for site in places {
       expect conditions.get(site) == @model.ledger.standing(@model.memory[id], site)
-      expect own.journal.open_notes().on(site).filter_map(entry => entry.state.note).sorted()
+      expect own.journal.open_notes().on(site).filter_map(entry => copy entry.note()).sorted()
         == @model.ledger.notes(@model.ledger.open(@model.memory[id], site)).sorted()
 
       rows = counted.by_site.get(site)?.rows() else []

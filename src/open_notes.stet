@@ -1,12 +1,12 @@
 // A note is open until an entry closes it. Open notes are kept whether or not they stand, because
 // any of them may come to be disputed. A site has at most one by each device.
-import ./journal { Entry, includes }
+import ./entries { Entry, includes }
 import ./sites { DeviceId, Site }
 
 // Both levels are frozen, so a save copies nothing, and a fold copies only the sites' names.
 pub type OpenNotes { pub readonly by_site: Frozen<Map<Site, Frozen<List<Frozen<Entry>>>>> }
   claim every site, notes in @by_site.value {
-    every entry in notes.value { entry.site == site and entry.state.note is not none }
+    every entry in notes.value { entry.site == site and entry.action is :note(_) }
   }
 
 pub fn OpenNotes.new() -> OpenNotes { OpenNotes { by_site: Frozen.of(Map()) } }
@@ -21,7 +21,7 @@ pub spec fn OpenNotes.has(self, entry: Frozen<Entry>) -> Bool { includes(@on(ent
 // Whether `entry` is open once `added` has been folded into these notes.
 pub spec fn OpenNotes.leaves_open(self, added: [Frozen<Entry>], entry: Frozen<Entry>) -> Bool {
   (@has(entry) or includes(added, entry))
-    and entry.state.note is not none
+    and entry.action is :note(_)
     and every other in added { not other.closes(entry) }
 }
 
@@ -71,7 +71,7 @@ pub fn left_open(open: [Frozen<Entry>], added: [Frozen<Entry>]) -> List<Frozen<E
   claim every entry: Frozen<Entry> {
     includes(result, entry)
       == ((includes(open, entry) or includes(added, entry))
-        and entry.state.note is not none
+        and entry.action is :note(_)
         and every other in added { entry.position >= other.reach(entry.author) })
   }
 
@@ -93,5 +93,5 @@ pub fn left_open(open: [Frozen<Entry>], added: [Frozen<Entry>]) -> List<Frozen<E
     for author, count in entry.closes_others.value { closed[author] = max(closed[author], count) }
   }
 
-  (open + added).filter(entry => entry.state.note is not none and not entry.is_among(closed))
+  (open + added).filter(entry => entry.action is :note(_) and not entry.is_among(closed))
 }

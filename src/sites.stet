@@ -22,16 +22,16 @@ pub data SiteState {
   note: Note? = none,                      // Its writer had heard of all those deletions.
 }
 
+// The states in which a note and a deletion leave a site.
+pub type NotedState = SiteState where it.note is not none
+pub type DeletedState = SiteState where it.note is none and not it.deletions.is_empty()
+
 fn SiteState.deletions_by(self, device: DeviceId) -> Size { @deletions.get(device) else 0 }
 
 // The same, for claims, which may ask about any number.
 pub spec fn SiteState.tally(self, device: Int) -> Int {
   if DeviceId.of(device) is some(id) { @deletions.get(id) else 0 } else { 0 }
 }
-
-pub spec fn SiteState.is_blank(self) -> Bool { @note is none and @deletions.is_empty() }
-
-pub spec fn SiteState.is_deletion(self) -> Bool { @note is none and not @deletions.is_empty() }
 
 // Whether `author` wrote this on seeing `seen`: it counts the same deletions, and itself if it's
 // one.
@@ -90,7 +90,7 @@ fn all_deletions(ours: SiteState, theirs: SiteState) -> Map<DeviceId, Size> {
 }
 
 // A new note replaces the one that its author saw, even if the author's clock is behind.
-pub fn SiteState.noted(self, author: DeviceId, today: Int, condition: Str) -> SiteState {
+pub fn SiteState.noted(self, author: DeviceId, today: Int, condition: Str) -> NotedState {
   claim @merged(result).note is some(note) and note.condition.value == condition
 
   (day, revision) = if @note is some(seen) {
@@ -105,7 +105,7 @@ pub fn SiteState.noted(self, author: DeviceId, today: Int, condition: Str) -> Si
   }
 }
 
-pub fn SiteState.deleted(self, author: DeviceId) -> SiteState {
+pub fn SiteState.deleted(self, author: DeviceId) -> DeletedState {
   claim @merged(result).note is none
   claim not @knows_deletions_of(result)
 

@@ -1,6 +1,6 @@
 // All that a device remembers of the entries that have left its log. For each site, it may grow
 // with the fleet, but never with the number of entries.
-import ./journal { Entry, covers_entries }
+import ./entries { Entry, covers_entries }
 import ./open_notes { OpenNotes }
 import ./sites { Site, SiteState }
 import ./tally { Tally }
@@ -49,6 +49,8 @@ pub fn merge_into(edit states: Map<Site, SiteState>, entries: [Frozen<Entry>]) {
   claim has_merged(states, entries, old states)
 
   for entry in entries {
-    states[entry.site] = state_in(states, entry.site).merged(entry.state)
+    if entry.written_state() is some(written) {
+      states[entry.site] = state_in(states, entry.site).merged(written)
+    }
   }
 }

@@ -1,6 +1,6 @@
 // How often each condition was noted on each site. Notes can be counted in any order, with the same
 // result, which is what lets a device count part of its log early.
-import ./journal { Entry }
+import ./entries { Entry }
 import ./sites { Site }
 
 part proofs/tally
@@ -151,7 +151,7 @@ pub fn Tally.fold(edit self, entries: [Frozen<Entry>]) {
   for at, entry in entries {
     invariant @notes <= old @notes + at
 
-    if entry.state.note is some(note) { @add(entry.site, note.condition) }
+    if entry.note() is some(note) { @add(entry.site, note.condition) }
   }
 }
 

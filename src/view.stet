@@ -71,9 +71,7 @@ pub fn disputed_notes(fleet: Network, id: DeviceId, names: [Text]) -> Text {
       "against a deletion"
     }
 
-    for note in disputed[site]
-        .filter_map(entry => entry.state.note)
-        .sorted_by(note => note.author) {
+    for note in disputed[site].filter_map(entry => entry.note()).sorted_by(note => note.author) {
       rows.push([site.kind.name, site.name, note.condition.value, byline(note, names), against])
     }
   }

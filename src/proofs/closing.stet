@@ -8,7 +8,7 @@ pub spec fn History.is_labeled(self) -> Bool {
     every position, entry in written {
       entry.author == author
         and entry.position == position
-        and (entry.state.note is none or entry.reach(author) == position)
+        and (entry.action is not :note(_) or entry.reach(author) == position)
     }
   }
 }
@@ -168,7 +168,7 @@ pub proof fn cuts_after_writing(
   require history.by_author.size == before.devices() and after.devices() == before.devices()
   require entry.author == own and entry.position == history.by_author[own].size
   require entry.position == before.holds[own][own]
-  require entry.state.note is none or entry.reach(own) == entry.position
+  require entry.action is not :note(_) or entry.reach(own) == entry.position
   require every author, count in before.holds[own] { entry.reach(author) <= count }
   require every id, row in before.holds {
     every author, count in row {

@@ -5,7 +5,9 @@ part of history
 spec fn History.vouches(self, runs: [Run], site: Site, deleter: DeviceId, count: Int) -> Bool {
   count <= 0
     or (deleter < min(runs.size, @by_author.size) and any position, entry in @by_author[deleter] {
-      position < runs[deleter].end() and entry.site == site and entry.state.tally(deleter) >= count
+      position < runs[deleter].end()
+        and entry.site == site
+        and entry.state().tally(deleter) >= count
     })
 }
 
@@ -19,7 +21,7 @@ spec fn History.is_closed(self, runs: [Run]) -> Bool {
   every author, written in @by_author {
     every position, entry in written {
       if author < runs.size and position < runs[author].end() {
-        @supports(runs, entry.site, entry.state)
+        @supports(runs, entry.site, entry.state())
       }
     }
   }
@@ -30,14 +32,14 @@ pub spec fn History.numbers_deletions(self) -> Bool {
   opaque
   every author, written in @by_author {
     every position, entry in written {
-      if entry.state.is_deletion() { is_new_deletion(entry, author, written[..position]) }
+      if entry.action is :deletion(_) { is_new_deletion(entry, author, written[..position]) }
     }
   }
 }
 
 spec fn is_new_deletion(deletion: Frozen<Entry>, author: Int, earlier: [Frozen<Entry>]) -> Bool {
-  deletion.state.tally(author) > 0 and every entry in earlier {
-    entry.site != deletion.site or entry.state.tally(author) < deletion.state.tally(author)
+  deletion.state().tally(author) > 0 and every entry in earlier {
+    entry.site != deletion.site or entry.state().tally(author) < deletion.state().tally(author)
   }
 }
 
@@ -99,14 +101,14 @@ proof fn vouches_for_merger(
     prove every author, written in history.by_author {
       every position, entry in written {
         if position < journal.log[author].end() and entry.site == site {
-          known.knows_deletions_of(entry.state)
+          known.knows_deletions_of(entry.state())
         }
       }
     } by {
-      prove history.supports(journal.log, site, entry.state)
-      prove history.vouches(journal.log, site, deleter, entry.state.tally(deleter))
-      prove entry.state.tally(deleter) < state.tally(deleter)
-      prove state.knows_deletions_of(entry.state)
+      prove history.supports(journal.log, site, entry.state())
+      prove history.vouches(journal.log, site, deleter, entry.state().tally(deleter))
+      prove entry.state().tally(deleter) < state.tally(deleter)
+      prove state.knows_deletions_of(entry.state())
     }
 
     adds_nothing(state, site, entries, known)
@@ -123,8 +125,8 @@ proof fn closed_after_append(history: History, before: Journal, after: Journal, 
   claim next.is_closed(after.log)
 
   prove every seen: SiteState {
-    if before.amounts_to(latest.site, seen) and latest.state.follows(seen, author) {
-      next.supports(after.log, latest.site, latest.state)
+    if before.amounts_to(latest.site, seen) and latest.state().follows(seen, author) {
+      next.supports(after.log, latest.site, latest.state())
     }
   } by {
     prove every deleter: DeviceId {
@@ -136,10 +138,10 @@ proof fn closed_after_append(history: History, before: Journal, after: Journal, 
 
   prove every id, written in history.by_author {
     every position, entry in written {
-      if position < before.log[id].end() { next.supports(after.log, entry.site, entry.state) }
+      if position < before.log[id].end() { next.supports(after.log, entry.site, entry.state()) }
     }
   } by {
-    still_supports(history, next, before.log, after.log, entry.site, entry.state)
+    still_supports(history, next, before.log, after.log, entry.site, entry.state())
   }
 }
 
@@ -155,8 +157,8 @@ proof fn counts_what_is_held(
   claim every id, written in history.by_author {
     every position, held in written {
       if position < before.log[id].end() and held.site == entry.site {
-        entry.state.knows_deletions_of(held.state)
-          and (entry.state.note is not none or entry.state.tally(author) > held.state.tally(author))
+        entry.state().knows_deletions_of(held.state())
+          and (entry.action is :note(_) or entry.state().tally(author) > held.state().tally(author))
       }
     }
   }
@@ -178,15 +180,15 @@ pub proof fn after_writing(history: History, before: Journal, after: Journal, au
   spec latest = after.latest(author)
   spec next = history.with_entry(author, latest)
   claim next.numbers_deletions()
-  claim latest.state.is_blank() or history.has_heard_what_is_held(latest, before)
+  claim latest.action is :settlement or history.has_heard_what_is_held(latest, before)
 
-  if not latest.state.is_blank() { counts_what_is_held(history, before, latest, author) }
+  if latest.action is not :settlement { counts_what_is_held(history, before, latest, author) }
   after_append(history, before, after, author)
-  prove next.supports(after.log, latest.site, latest.state)
+  prove next.supports(after.log, latest.site, latest.state())
   prove every id, written in history.by_author {
     every position, deletion in written {
       if deletion.is_deletion(latest.site) and position >= before.log[id].end() {
-        not latest.state.knows_deletions_of(deletion.state)
+        not latest.state().knows_deletions_of(deletion.state())
       }
     }
   } by {
@@ -204,16 +206,16 @@ pub proof fn is_unheard_of(
 ) {
   require history.explains(own) and history.explains(other) and deleter < own.log.size
   require own.log[deleter].end() == history.by_author[deleter].size
-  require own.is_followed_by(deletion, deleter) and deletion.state.note is none
+  require own.is_followed_by(deletion, deleter) and deletion.action is :deletion(_)
 
   claim every author, written in history.by_author {
     every position, entry in written {
       if position < other.log[author].end() and entry.site == deletion.site {
-        not entry.state.knows_deletions_of(deletion.state)
+        not entry.state().knows_deletions_of(deletion.state())
       }
     }
   } by {
     counts_what_is_held(history, own, deletion, deleter)
-    prove history.vouches(other.log, entry.site, deleter, entry.state.tally(deleter))
+    prove history.vouches(other.log, entry.site, deleter, entry.state().tally(deleter))
   }
 }

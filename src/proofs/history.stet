@@ -77,21 +77,21 @@ pub proof fn after_append(history: History, before: Journal, after: Journal, aut
 // The greatest note on `site` whose writer had heard of all the deletions in `known`.
 spec fn best_note(entries: [Frozen<Entry>], site: Site, known: SiteState) -> Note? {
   claim result is none or any entry in entries {
-    entry.site == site and entry.state.knows_deletions_of(known) and entry.state.note == result
+    entry.site == site and entry.state().knows_deletions_of(known) and entry.state().note == result
   }
 
   claim every entry in entries {
     if entry.site == site
-        and entry.state.knows_deletions_of(known)
-        and entry.state.note is some(note) {
+        and entry.state().knows_deletions_of(known)
+        and entry.state().note is some(note) {
       result is some(best) and best >= note
     }
   }
 
   last = entries.last() else return none
   earlier = best_note(entries[..entries.size - 1], site, known)
-  if last.site != site or not last.state.knows_deletions_of(known) { return earlier }
-  note = last.state.note else return earlier
+  if last.site != site or not last.state().knows_deletions_of(known) { return earlier }
+  note = last.state().note else return earlier
   if earlier is some(best) and best >= note { earlier } else { note }
 }
 
@@ -104,7 +104,7 @@ spec fn is_merger(state: SiteState, site: Site, entries: [Frozen<Entry>]) -> Boo
 proof fn adds_nothing(state: SiteState, site: Site, entries: [Frozen<Entry>], known: SiteState) {
   require is_merger(state, site, entries)
   require every entry in entries {
-    if entry.site == site { known.knows_deletions_of(entry.state) }
+    if entry.site == site { known.knows_deletions_of(entry.state()) }
   }
 
   spec bound = SiteState { deletions: known.deletions, note: best_note(entries, site, known) }
@@ -117,9 +117,9 @@ proof fn merger_stands(state: SiteState, site: Site, entries: [Frozen<Entry>]) {
   claim is_standing(state.note, site, entries)
 
   prove every entry in entries {
-    if is_informed(entry, site, entries) { entry.state.knows_deletions_of(state) }
+    if is_informed(entry, site, entries) { entry.state().knows_deletions_of(state) }
   } by {
-    adds_nothing(state, site, entries, entry.state)
+    adds_nothing(state, site, entries, entry.state())
   }
 
   prove state.note == best_note(entries, site, state)

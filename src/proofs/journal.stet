@@ -48,19 +48,19 @@ pub proof fn shows_latest(before: Journal, after: Journal, author: DeviceId, see
 
   spec entry = after.latest(author)
 
-  require before.amounts_to(entry.site, seen) and entry.state.covers(seen)
+  require before.amounts_to(entry.site, seen) and entry.state().covers(seen)
 
-  claim after.conditions().get(entry.site) == entry.state.note
+  claim after.conditions().get(entry.site) == entry.state().note
 
   prove every bound: SiteState {
     after.is_covered(entry.site, bound)
-      == (before.is_covered(entry.site, bound) and bound.covers(entry.state))
+      == (before.is_covered(entry.site, bound) and bound.covers(entry.state()))
   }
 
   prove every now: SiteState {
-    if after.amounts_to(entry.site, now) { now.note == entry.state.note }
+    if after.amounts_to(entry.site, now) { now.note == entry.state().note }
   } by {
-    sites.same_note(now, entry.state)
+    sites.same_note(now, entry.state())
   }
 }
 

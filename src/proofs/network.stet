@@ -156,15 +156,15 @@ proof fn after_write(fleet: Network, id: DeviceId, own: Device) {
   claim every author, entries in written.by_author { saved(flash, author, author) == entries.size }
   claim advances(fleet.flash, flash)
   claim written.numbers_deletions()
-  claim own.journal.latest(id).state.is_blank()
+  claim own.journal.latest(id).action is :settlement
     or fleet.written.has_heard_what_is_held(own.journal.latest(id), fleet.memory[id].journal)
-  claim if own.journal.latest(id).state.is_deletion() {
+  claim if own.journal.latest(id).action is :deletion(_) {
     fleet.written.has_not_heard_of(own.journal.latest(id))
   } by {
     prove every author, entries in fleet.written.by_author {
       every position, entry in entries {
         if entry.site == own.journal.latest(id).site {
-          not entry.state.knows_deletions_of(own.journal.latest(id).state)
+          not entry.state().knows_deletions_of(own.journal.latest(id).state())
         }
       }
     } by {
@@ -213,7 +213,7 @@ proof fn after_closing(fleet: Network, id: DeviceId, own: Device) {
 
   spec latest = own.journal.latest(id)
 
-  require latest.state.note is none or latest.reach(id) == latest.position
+  require latest.action is not :note(_) or latest.reach(id) == latest.position
   require every author, count in fleet.memory[id].knowledge.holds[id] {
     latest.reach(author) <= count
   }

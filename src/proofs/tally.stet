@@ -48,7 +48,7 @@ spec fn Subject.takes_in(self, site: Site, condition: Frozen<Text>) -> Bool {
 }
 
 pub spec fn Subject.notes_among(self, entries: [Frozen<Entry>]) -> Int {
-  entries.count(entry => entry.state.note is some(note) and @takes_in(entry.site, note.condition))
+  entries.count(entry => entry.state().note is some(note) and @takes_in(entry.site, note.condition))
 }
 
 // Whether the tally is right about a subject that has so many `notes`.
