@@ -10,12 +10,7 @@ pub data Entry {
   position: Size,  // How many entries its author wrote before it.
   site: Site,
   action: Action,
-
-  // It closes the site's notes among each author's first so many entries. For a note or a deletion,
-  // that's all that its writer held. The writer's own count is kept apart, and is 0 in the list, so
-  // that the entries written between two contacts can share one list.
-  closes_own: Size,
-  closes_others: Frozen<List<Size>>,
+  closing: Closing,
 }
 
 pub fn Entry.note(self) -> read Note? {
@@ -46,9 +41,7 @@ pub fn Entry.is_among(self, counts: [Size]) -> Bool {
 }
 
 // How many of `author`'s first entries this one closes, if they're notes on its site.
-pub spec fn Entry.reach(self, author: Int) -> Int {
-  max(if author == @author { @closes_own } else { 0 }, @closes_others.get(author) else 0)
-}
+pub spec fn Entry.reach(self, author: Int) -> Int { @closing.reach(@author, author) }
 
 pub spec fn Entry.closes(self, note: Frozen<Entry>) -> Bool {
   note.site == @site and note.position < @reach(note.author)
@@ -77,4 +70,65 @@ pub spec fn covers_entries(bound: SiteState, site: Site, entries: [Frozen<Entry>
   every entry in entries {
     if entry.site == site { bound.covers(entry.state()) }
   }
+}
+
+// An entry closes its site's notes among each author's first so many entries. For a note or a
+// deletion, that's all that its writer held.
+//
+// The list of counts is as long as the fleet is large. So the writer's own count is kept apart, and
+// is 0 in the list, and then all that a device writes between two contacts can share one list.
+pub type Closing { own: Size, others: Frozen<List<Size>> }
+
+// Shares its list with the writer's `previous` entry, if it can.
+pub fn Closing.new(
+  writer: DeviceId,
+  take counts: List<Size>,
+  previous: read Frozen<Entry>?,
+) -> Closing {
+  require writer < counts.size
+
+  claim every author, count in old counts { result.reach(writer, author) == count }
+
+  own = replace(edit counts[writer], 0)
+  if previous is some(entry) and entry.closing.others.value == counts {
+    Closing { own, others: entry.closing.others }
+  } else {
+    Closing { own, others: Frozen.of(counts) }
+  }
+}
+
+pub spec fn Closing.reach(self, writer: DeviceId, author: Int) -> Int {
+  max(if author == writer { @own } else { 0 }, @others.get(author) else 0)
+}
+
+// For each author, the furthest that any of these entries reaches.
+pub fn furthest_reach(entries: [Frozen<Entry>]) -> List<Size> {
+  claim every author: DeviceId {
+    every entry in entries { entry.reach(author) <= (result.get(author) else 0) }
+  }
+
+  claim every author, count in result {
+    count == 0 or any entry in entries { entry.reach(author) == count }
+  }
+
+  var counts = List<Size>()
+  for at, entry in entries {
+    invariant every author: DeviceId {
+      every other in entries[..at] { other.reach(author) <= (counts.get(author) else 0) }
+    }
+
+    invariant every author, count in counts {
+      count == 0 or any other in entries[..at] { other.reach(author) == count }
+    }
+
+    closing = entry.closing
+    counts.grow_to(max(closing.others.size, entry.author + 1), 0)
+    counts[entry.author] = max(counts[entry.author], closing.own)
+
+    // A shared list has nothing to add the second time.
+    if at > 0 and closing.others == entries[at - 1].closing.others { continue }
+    for author, count in closing.others.value { counts[author] = max(counts[author], count) }
+  }
+
+  counts
 }

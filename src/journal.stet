@@ -1,7 +1,7 @@
 // A device's history: a log of recent entries, and a summary into which the older ones were folded.
 // Each author's entries are held in the order written, with no gaps, so one count for each author
 // says exactly what a journal holds.
-import ./entries { Action, Entry, covers_entries, includes }
+import ./entries { Action, Closing, Entry, covers_entries, includes }
 import ./open_notes { OpenNotes }
 import ./sites { DeviceId, Note, Site, SiteState }
 import ./summary { Summary, merge_into, state_in }
@@ -270,15 +270,8 @@ pub fn Journal.append(
   claim every other, count in old closes { @latest(author).reach(other) == count }
 
   edit run = @log[author]
-  closes_own = replace(edit closes[author], 0)
-  closes_others = if run.entries.last() is some(last) and last.closes_others.value == closes {
-    last.closes_others
-  } else {
-    Frozen.of(closes)
-  }
-
-  entry = Entry { author, position: run.end(), site, action, closes_own, closes_others }
-  run.entries.push(Frozen.of(entry))
+  closing = Closing.new(author, closes, run.entries.last())
+  run.entries.push(Frozen.of(Entry { author, position: run.end(), site, action, closing }))
 }
 
 // What the log has after each author's first `counts[author]` entries.

@@ -1,6 +1,6 @@
 // A note is open until an entry closes it. Open notes are kept whether or not they stand, because
 // any of them may come to be disputed. A site has at most one by each device.
-import ./entries { Entry, includes }
+import ./entries { Entry, furthest_reach, includes }
 import ./sites { DeviceId, Site }
 
 // Both levels are frozen, so a save copies nothing, and a fold copies only the sites' names.
@@ -75,23 +75,6 @@ pub fn left_open(open: [Frozen<Entry>], added: [Frozen<Entry>]) -> List<Frozen<E
         and every other in added { entry.position >= other.reach(entry.author) })
   }
 
-  var closed = List<Size>()
-  for at, entry in added {
-    invariant every author: DeviceId {
-      every other in added[..at] { other.reach(author) <= (closed.get(author) else 0) }
-    }
-
-    invariant every author, count in closed {
-      count == 0 or any other in added[..at] { other.reach(author) == count }
-    }
-
-    closed.grow_to(max(entry.closes_others.size, entry.author + 1), 0)
-    closed[entry.author] = max(closed[entry.author], entry.closes_own)
-
-    // Entries that were written together share this list, which is as long as the fleet is large.
-    if at > 0 and entry.closes_others == added[at - 1].closes_others { continue }
-    for author, count in entry.closes_others.value { closed[author] = max(closed[author], count) }
-  }
-
+  closed = furthest_reach(added)
   (open + added).filter(entry => entry.action is :note(_) and not entry.is_among(closed))
 }
