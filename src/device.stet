@@ -243,7 +243,7 @@ pub fn Device.receive(edit self, message: Message) {
 
   // A deleted site comes back only by a note whose writer had heard of its deletions. That goes for
   // the station when it takes a handover, and for the old log of a device that takes a snapshot.
-  // For a deletion on the other side, see `reports_what_stands` in src/network.stet.
+  // For a deletion on the other side, see `reports_what_stands` in src/guarantees.stet.
   claim every site: Site {
     if succeeds and stays_deleted(site, old @journal, message.body) {
       not @journal.conditions().has(site)

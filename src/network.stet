@@ -1,6 +1,6 @@
 // A simulated fleet: each device's memory and flash, and the messages in the air. A caller may take
 // these steps in any order, and so lose, delay or repeat a message, or crash a device, at any
-// point.
+// point. What a user can rely on at every point is in src/guarantees.stet.
 import ./device { Device, Message, Refusal }
 import ./disputes
 import ./entries { Entry }
@@ -10,7 +10,7 @@ import ./knowledge { Knowledge, station }
 import ./sites { DeviceId, Note, Site, SiteState }
 import ./tally { Subject }
 
-part proofs/network
+part guarantees, proofs/network
 
 // Memory grows with the cube of the fleet, and this many take 2 GB. The spec gives no limit.
 pub const max_rangers = 500
@@ -57,244 +57,6 @@ pub type Network {
   // This is what it takes to keep those true from one step to the next.
   claim is_consistent(@memory, @flash, @air) and @written.numbers_deletions()
 
-spec fn is_fleet(devices: [Device]) -> Bool {
-  devices.size > 0 and every id, own in devices {
-    own.knowledge.owner == id and own.knowledge.orders.size == devices.size
-  }
-}
-
-spec fn is_true_to(written: History, memory: [Device], flash: [Device], air: [Message]) -> Bool {
-  written.by_author.size == flash.size
-    and (every own in memory { written.explains(own.journal) })
-    and (every own in flash { written.explains(own.journal) })
-    and (every message in air { message.body.is_true_to(written) })
-}
-
-spec fn keeps_open_notes(
-  written: History,
-  memory: [Device],
-  flash: [Device],
-  air: [Message],
-) -> Bool {
-  written.is_labeled()
-    and (every own in memory { own.keeps_notes_of(written) })
-    and (every own in flash { own.keeps_notes_of(written) })
-    and (every message in air { message.keeps_notes_of(written) })
-}
-
-// How many of `author`'s entries a device would still hold after a crash.
-spec fn saved(flash: [Device], id: Int, author: Int) -> Int {
-  if 0 <= id < flash.size and 0 <= author < flash[id].journal.log.size {
-    flash[id].journal.log[author].start + flash[id].journal.log[author].entries.size
-  } else {
-    0
-  }
-}
-
-// How many orders the station has really given about a device.
-spec fn orders_about(flash: [Device], id: Int) -> Int {
-  if flash.size > 0 and 0 <= id < flash[station].knowledge.orders.size {
-    flash[station].knowledge.orders[id]
-  } else {
-    0
-  }
-}
-
-spec fn counts_as_active(flash: [Device], id: Int) -> Bool { orders_about(flash, id) % 2 == 0 }
-
-// Whether `own` has heard of every retirement and readmission that `other` has.
-spec fn knows_orders_of(own: Device, other: Device) -> Bool {
-  own.knowledge.orders.size == other.knowledge.orders.size
-    and every id, count in other.knowledge.orders { count <= own.knowledge.orders[id] }
-}
-
-// Whether a device has saved every retirement and readmission that it knows of.
-pub spec fn Network.has_saved_orders(self, id: DeviceId) -> Bool {
-  id < @memory.size and @flash[id].knowledge.orders == @memory[id].knowledge.orders
-}
-
-spec fn is_truthful(table: Knowledge, flash: [Device]) -> Bool {
-  every id, row in table.holds {
-    every author, count in row { id == table.owner or count <= saved(flash, id, author) }
-  }
-}
-
-spec fn leaves_nobody_behind(own: Device, flash: [Device]) -> Bool {
-  every id in 0..flash.size {
-    every author, run in own.journal.log {
-      if id != own.knowledge.owner and counts_as_active(flash, id) {
-        run.start <= saved(flash, id, author)
-      }
-    }
-  }
-}
-
-// At every moment, a device reports just what all the entries that it holds leave standing. So no
-// deletion is undone, whoever made it and whether it came by a log, a handover or a snapshot.
-pub proof fn reports_what_stands(fleet: Network, id: DeviceId, site: Site) {
-  require id < fleet.memory.size
-
-  spec own = fleet.memory[id].journal
-  claim history.is_standing(own.conditions().get(site), site, fleet.written.up_to(own.log))
-
-  history.shows_what_stands(fleet.written, own, site)
-}
-
-// Two devices that hold as many of each author's entries report the same.
-pub proof fn report_the_same(fleet: Network, first: DeviceId, second: DeviceId, site: Site) {
-  require first < fleet.memory.size and second < fleet.memory.size
-  require fleet.memory[first].knowledge.holds[first] == fleet.memory[second].knowledge.holds[second]
-
-  spec ours = fleet.memory[first].journal
-  spec theirs = fleet.memory[second].journal
-  claim ours.conditions().get(site) == theirs.conditions().get(site)
-
-  history.shows_the_same(fleet.written, ours, theirs, site)
-}
-
-// How many of each author's entries a device holds.
-spec fn Network.held(self, id: DeviceId) -> [Size] {
-  if id < @memory.size { @memory[id].knowledge.holds[id] } else { [] }
-}
-
-// Whether a note is open on a device, and doesn't give way to what's `reported` on its site.
-spec fn Network.is_disputed(self, id: DeviceId, note: Frozen<Entry>, reported: Note?) -> Bool {
-  @written.is_open(@held(id), note) and not disputes.gives_way(note, reported)
-}
-
-// No note is lost unseen: a device lists each of its open notes, unless it reports the same
-// condition or a later day. It lists nothing else.
-pub proof fn lists_what_is_disputed(fleet: Network, id: DeviceId, note: Frozen<Entry>) {
-  require id < fleet.memory.size
-
-  spec own = fleet.memory[id].journal
-  claim if disputes.findings(own) returns found {
-    found.lists(note) == fleet.is_disputed(id, note, found.conditions.get(note.site))
-  }
-
-  leaves_open_as_written(fleet, id)
-}
-
-// Two devices that hold as many of each author's entries list the same disputes.
-pub proof fn list_the_same(fleet: Network, first: DeviceId, second: DeviceId, note: Frozen<Entry>) {
-  require first < fleet.memory.size and second < fleet.memory.size
-  require fleet.held(first) == fleet.held(second)
-
-  claim if disputes.findings(fleet.memory[first].journal) returns ours {
-    if disputes.findings(fleet.memory[second].journal) returns theirs {
-      ours.lists(note) == theirs.lists(note)
-    }
-  }
-
-  report_the_same(fleet, first, second, note.site)
-  lists_what_is_disputed(fleet, first, note)
-  lists_what_is_disputed(fleet, second, note)
-}
-
-// A device never lists a note while it holds an entry that closed it, trimmed or not.
-pub proof fn stays_closed(
-  fleet: Network,
-  id: DeviceId,
-  note: Frozen<Entry>,
-  closer: Frozen<Entry>,
-) {
-  require id < fleet.memory.size
-  require fleet.written.holds(fleet.held(id), closer) and closer.closes(note)
-
-  claim if disputes.findings(fleet.memory[id].journal) returns found { not found.lists(note) }
-
-  lists_what_is_disputed(fleet, id, note)
-}
-
-// A summary keeps no two notes on a site by the same writer.
-pub proof fn keeps_one_each(
-  fleet: Network,
-  id: DeviceId,
-  first: Frozen<Entry>,
-  second: Frozen<Entry>,
-) {
-  require id < fleet.memory.size
-
-  spec own = fleet.memory[id].journal
-
-  require own.summary.open_notes.has(first) and own.summary.open_notes.has(second)
-  require first.site == second.site and first.author == second.author
-
-  claim identical(first, second)
-}
-
-// Two devices report the same if all that only one of them holds is settlements. They may be one
-// device, before and after it writes or receives some.
-pub proof fn settlements_change_no_report(
-  earlier: Network,
-  first: DeviceId,
-  later: Network,
-  second: DeviceId,
-  site: Site,
-) {
-  require first < earlier.memory.size and second < later.memory.size
-  require later.written.continues(earlier.written)
-
-  spec ours = earlier.memory[first].journal
-  spec theirs = later.memory[second].journal
-
-  require later.written.differ_only_by_settlements(ours.log, theirs.log)
-
-  claim ours.conditions().get(site) == theirs.conditions().get(site)
-
-  history.still_explains(earlier.written, later.written)
-  history.shows_the_same(later.written, ours, theirs, site)
-}
-
-// A device's tally counts each note that it holds once: in all, on each site, and in each row.
-pub proof fn counts_each_note_once(fleet: Network, id: DeviceId) {
-  require id < fleet.memory.size
-
-  spec own = fleet.memory[id].journal
-  claim if own.tally() returns counted {
-    every subject: Subject {
-      counted.is_right_about(subject, fleet.written.notes_among(fleet.held(id), subject))
-    }
-  }
-
-  spec held = fleet.memory[id].knowledge.holds[id]
-  if own.tally() returns counted {
-    history.counts_as_written(fleet.written, own, held, held, counted)
-  }
-}
-
-// Two devices that hold as many of each author's entries have the same totals, sites and rows.
-pub proof fn tally_the_same(fleet: Network, first: DeviceId, second: DeviceId, site: Site) {
-  require first < fleet.memory.size and second < fleet.memory.size
-  require fleet.held(first) == fleet.held(second)
-
-  claim if fleet.memory[first].journal.tally() returns ours {
-    if fleet.memory[second].journal.tally() returns theirs {
-      ours.notes == theirs.notes
-        and ours.by_site.get(site)?.notes == theirs.by_site.get(site)?.notes
-        and ours.by_site.get(site)?.rows() == theirs.by_site.get(site)?.rows()
-    }
-  }
-
-  // Both tallies are right about the same notes, and that leaves no choice of rows.
-  counts_each_note_once(fleet, first)
-  counts_each_note_once(fleet, second)
-  if fleet.memory[first].journal.tally() returns ours {
-    if fleet.memory[second].journal.tally() returns theirs {
-      prove ours.is_right_about_the_same(theirs)
-      prove any notes: i128 {
-        ours.is_right_about(:everything, notes) and theirs.is_right_about(:everything, notes)
-      }
-
-      prove any notes: i128 {
-        ours.is_right_about(:site(site), notes) and theirs.is_right_about(:site(site), notes)
-      }
-
-      if ours.by_site.has(site) { tally.same_rows(ours, theirs, site) }
-    }
-  }
-}
-
 pub fn Network.new(devices: Size) -> Network {
   require devices > 0
   proved require devices <= max_rangers + 1
@@ -331,26 +93,6 @@ pub fn Network.save_if_new_orders(edit self, id: DeviceId) {
 
 pub fn Network.crash(edit self, id: DeviceId) { @memory[id] = @flash[id] }
 
-// Whether no other device's memory differs from what it was `before`.
-pub spec fn Network.has_changed_only(self, id: DeviceId, before: Network) -> Bool {
-  id < @memory.size
-    and @memory.size == before.memory.size
-    and every other, own in @memory { other == id or identical(own, before.memory[other]) }
-}
-
-// Whether the history has gained one entry, which is the latest that the device has saved. That
-// entry has heard of just those deletions that the device held.
-spec fn Network.has_recorded(self, id: DeviceId, before: Network) -> Bool {
-  id < @flash.size
-    and @flash[id].journal.log[id].entries.size > 0
-    and identical(@written, before.written.with_entry(id, @flash[id].journal.latest(id)))
-    and id < before.memory.size
-    and before.written.has_heard_what_is_held(
-      @flash[id].journal.latest(id),
-      before.memory[id].journal,
-    )
-}
-
 pub fn Network.note(edit self, id: DeviceId, site: Site, condition: Str, today: Int) {
   claim @has_recorded(id, old self) and @flash[id].journal.latest(id).is_note(site, id, condition)
   claim @flash[id].has_closed_all_it_held(old @memory[id])
@@ -380,28 +122,6 @@ pub fn Network.delete(edit self, id: DeviceId, site: Site) {
   proof after_closing(old self, id, @memory[id])
   @flash[id] = @memory[id]
   @written = proof_only(@written.with_entry(id, @flash[id].journal.latest(id)))
-}
-
-spec fn Network.has_dispute(self, id: DeviceId, site: Site, reported: Note?) -> Bool {
-  opaque
-  any note: Frozen<Entry> { note.site == site and @is_disputed(id, note, reported) }
-}
-
-// Whether `settlement` closes the disputed ones among a device's open notes on its site, and no
-// other, and no note that the device lacks.
-spec fn Network.is_settled_by(
-  self,
-  settlement: Frozen<Entry>,
-  id: DeviceId,
-  reported: Note?,
-) -> Bool {
-  opaque
-  (every author, count in @held(id) { settlement.reach(author) <= count })
-    and every note: Frozen<Entry> {
-      if @written.is_open(@held(id), note) and note.site == settlement.site {
-        settlement.closes(note) == @is_disputed(id, note, reported)
-      }
-    }
 }
 
 pub fn Network.settle(edit self, id: DeviceId, site: Site) {
@@ -478,13 +198,6 @@ pub fn Network.send(edit self, from: DeviceId, to: DeviceId) -> Bool {
   true
 }
 
-// Whether this message's sender hasn't changed since it sent it.
-pub spec fn Network.is_fresh(self, at: Int) -> Bool {
-  0 <= at < @air.size
-    and @air[at].from() < @flash.size
-    and @air[at].is_from(@flash[@air[at].from()])
-}
-
 // Returns whether the receiver owes an answer. The message stays in the air until it's dropped.
 pub fn Network.deliver(edit self, at: Size) -> Bool {
   require at < @air.size
@@ -534,3 +247,136 @@ pub fn Network.deliver(edit self, at: Size) -> Bool {
 }
 
 pub fn Network.drop(edit self, at: Size) { _ = @air.remove(at) }
+
+// The rest of this file defines the terms that the claims above use.
+
+spec fn is_fleet(devices: [Device]) -> Bool {
+  devices.size > 0 and every id, own in devices {
+    own.knowledge.owner == id and own.knowledge.orders.size == devices.size
+  }
+}
+
+spec fn is_true_to(written: History, memory: [Device], flash: [Device], air: [Message]) -> Bool {
+  written.by_author.size == flash.size
+    and (every own in memory { written.explains(own.journal) })
+    and (every own in flash { written.explains(own.journal) })
+    and (every message in air { message.body.is_true_to(written) })
+}
+
+spec fn keeps_open_notes(
+  written: History,
+  memory: [Device],
+  flash: [Device],
+  air: [Message],
+) -> Bool {
+  written.is_labeled()
+    and (every own in memory { own.keeps_notes_of(written) })
+    and (every own in flash { own.keeps_notes_of(written) })
+    and (every message in air { message.keeps_notes_of(written) })
+}
+
+// How many of `author`'s entries a device would still hold after a crash.
+spec fn saved(flash: [Device], id: Int, author: Int) -> Int {
+  if 0 <= id < flash.size and 0 <= author < flash[id].journal.log.size {
+    flash[id].journal.log[author].start + flash[id].journal.log[author].entries.size
+  } else {
+    0
+  }
+}
+
+// How many orders the station has really given about a device.
+spec fn orders_about(flash: [Device], id: Int) -> Int {
+  if flash.size > 0 and 0 <= id < flash[station].knowledge.orders.size {
+    flash[station].knowledge.orders[id]
+  } else {
+    0
+  }
+}
+
+spec fn counts_as_active(flash: [Device], id: Int) -> Bool { orders_about(flash, id) % 2 == 0 }
+
+// Whether `own` has heard of every retirement and readmission that `other` has.
+spec fn knows_orders_of(own: Device, other: Device) -> Bool {
+  own.knowledge.orders.size == other.knowledge.orders.size
+    and every id, count in other.knowledge.orders { count <= own.knowledge.orders[id] }
+}
+
+// Whether a device has saved every retirement and readmission that it knows of.
+pub spec fn Network.has_saved_orders(self, id: DeviceId) -> Bool {
+  id < @memory.size and @flash[id].knowledge.orders == @memory[id].knowledge.orders
+}
+
+spec fn is_truthful(table: Knowledge, flash: [Device]) -> Bool {
+  every id, row in table.holds {
+    every author, count in row { id == table.owner or count <= saved(flash, id, author) }
+  }
+}
+
+spec fn leaves_nobody_behind(own: Device, flash: [Device]) -> Bool {
+  every id in 0..flash.size {
+    every author, run in own.journal.log {
+      if id != own.knowledge.owner and counts_as_active(flash, id) {
+        run.start <= saved(flash, id, author)
+      }
+    }
+  }
+}
+
+// Whether no other device's memory differs from what it was `before`.
+pub spec fn Network.has_changed_only(self, id: DeviceId, before: Network) -> Bool {
+  id < @memory.size
+    and @memory.size == before.memory.size
+    and every other, own in @memory { other == id or identical(own, before.memory[other]) }
+}
+
+// Whether the history has gained one entry, which is the latest that the device has saved. That
+// entry has heard of just those deletions that the device held.
+spec fn Network.has_recorded(self, id: DeviceId, before: Network) -> Bool {
+  id < @flash.size
+    and @flash[id].journal.log[id].entries.size > 0
+    and identical(@written, before.written.with_entry(id, @flash[id].journal.latest(id)))
+    and id < before.memory.size
+    and before.written.has_heard_what_is_held(
+      @flash[id].journal.latest(id),
+      before.memory[id].journal,
+    )
+}
+
+// How many of each author's entries a device holds.
+spec fn Network.held(self, id: DeviceId) -> [Size] {
+  if id < @memory.size { @memory[id].knowledge.holds[id] } else { [] }
+}
+
+// Whether a note is open on a device, and doesn't give way to what's `reported` on its site.
+spec fn Network.is_disputed(self, id: DeviceId, note: Frozen<Entry>, reported: Note?) -> Bool {
+  @written.is_open(@held(id), note) and not disputes.gives_way(note, reported)
+}
+
+spec fn Network.has_dispute(self, id: DeviceId, site: Site, reported: Note?) -> Bool {
+  opaque
+  any note: Frozen<Entry> { note.site == site and @is_disputed(id, note, reported) }
+}
+
+// Whether `settlement` closes the disputed ones among a device's open notes on its site, and no
+// other, and no note that the device lacks.
+spec fn Network.is_settled_by(
+  self,
+  settlement: Frozen<Entry>,
+  id: DeviceId,
+  reported: Note?,
+) -> Bool {
+  opaque
+  (every author, count in @held(id) { settlement.reach(author) <= count })
+    and every note: Frozen<Entry> {
+      if @written.is_open(@held(id), note) and note.site == settlement.site {
+        settlement.closes(note) == @is_disputed(id, note, reported)
+      }
+    }
+}
+
+// Whether this message's sender hasn't changed since it sent it.
+pub spec fn Network.is_fresh(self, at: Int) -> Bool {
+  0 <= at < @air.size
+    and @air[at].from() < @flash.size
+    and @air[at].is_from(@flash[@air[at].from()])
+}
