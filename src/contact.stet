@@ -144,8 +144,7 @@ fn take_turns(edit fleet: Network, first: DeviceId, second: DeviceId, mishap: Mi
 
     fleet.trim(to)
     if not owes_answer {
-      // A device that answers saves as it does so. One that doesn't still has to keep any orders.
-      fleet.save_if_new_orders(to)
+      fleet.finish_contact(to)
       return Outcome { ending: :finished, messages }
     }
 

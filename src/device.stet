@@ -1,5 +1,6 @@
 // The rules that each device follows. They use no radio, clock or storage: whoever runs a device
-// has to save it before sending a message that it has made, as src/network.stet does.
+// has to save it when it writes, gives an order or is about to speak, and when a contact leaves it
+// with news of an order. `save_if_due` in src/network.stet says exactly when.
 import ./disputes
 import ./entries { Action, Entry, includes }
 import ./history { History }

@@ -73,22 +73,38 @@ pub fn Network.new(devices: Size) -> Network {
 // Whether a device is active by the station's orders, which the others may not have heard yet.
 pub fn Network.is_active(self, id: DeviceId) -> Bool { @flash[station].knowledge.is_active(id) }
 
-fn Network.save(edit self, id: DeviceId) {
-  require id < @memory.size
+// The moments at which a device may have to save.
+type Occasion = wrote_entry | gave_order | turn_to_speak | took_message | finished_contact
 
-  proof after_save(@memory, @flash, @air, id, @memory[id])
-  @flash[id] = @memory[id]
+// This is the only place where a device saves. A crash loses whatever it has learned since.
+fn save_if_due(occasion: Occasion, own: Device, edit flash: Device) {
+  is_due = match occasion {
+    :wrote_entry | :gave_order => true
+
+    // Others will trim on the strength of its message, so a crash mustn't be able to take that
+    // back.
+    :turn_to_speak => true
+
+    // The station may have just given a readmission. A ranger's news can wait until it answers.
+    :took_message => own.id() == station and has_new_orders(own, flash)
+
+    // It doesn't answer the last message, but still has to keep any retirement or readmission.
+    :finished_contact => has_new_orders(own, flash)
+  }
+
+  if is_due { flash = own }
 }
 
-// Saves a device if it has heard of a retirement or a readmission since it last saved.
-pub fn Network.save_if_new_orders(edit self, id: DeviceId) {
-  require id < @memory.size
+fn has_new_orders(own: Device, flash: Device) -> Bool {
+  own.knowledge.orders != flash.knowledge.orders
+}
 
-  claim never panics
-  claim @has_saved_orders(id) and identical(@memory, old @memory)
-  claim every other, own in @flash { other == id or identical(own, old @flash[other]) }
+// Saves a device that has just written an entry, and adds that entry to the history.
+fn keep_entry(own: Device, edit flash: Device, edit written: ProofOnly<History>) {
+  proved require not own.journal.log[own.id()].entries.is_empty()
 
-  if @memory[id].knowledge.orders != @flash[id].knowledge.orders { @save(id) }
+  save_if_due(:wrote_entry, own, edit flash)
+  written = proof_only(written.with_entry(own.id(), own.journal.latest(own.id())))
 }
 
 pub fn Network.crash(edit self, id: DeviceId) { @memory[id] = @flash[id] }
@@ -99,9 +115,7 @@ pub fn Network.note(edit self, id: DeviceId, site: Site, condition: Str, today: 
 
   @memory[id].note(site, condition, today)
   proof after_write(old self, id, @memory[id])
-  proof after_closing(old self, id, @memory[id])
-  @flash[id] = @memory[id]
-  @written = proof_only(@written.with_entry(id, @flash[id].journal.latest(id)))
+  keep_entry(@memory[id], edit @flash[id], edit @written)
 }
 
 pub fn Network.delete(edit self, id: DeviceId, site: Site) {
@@ -119,9 +133,7 @@ pub fn Network.delete(edit self, id: DeviceId, site: Site) {
 
   @memory[id].delete(site)
   proof after_write(old self, id, @memory[id])
-  proof after_closing(old self, id, @memory[id])
-  @flash[id] = @memory[id]
-  @written = proof_only(@written.with_entry(id, @flash[id].journal.latest(id)))
+  keep_entry(@memory[id], edit @flash[id], edit @written)
 }
 
 pub fn Network.settle(edit self, id: DeviceId, site: Site) {
@@ -141,9 +153,7 @@ pub fn Network.settle(edit self, id: DeviceId, site: Site) {
   @memory[id].settle(site)
   proof after_settling(old self, id, @memory[id], site)
   proof after_write(old self, id, @memory[id])
-  proof after_closing(old self, id, @memory[id])
-  @flash[id] = @memory[id]
-  @written = proof_only(@written.with_entry(id, @flash[id].journal.latest(id)))
+  keep_entry(@memory[id], edit @flash[id], edit @written)
 }
 
 pub fn Network.retire(edit self, lost: DeviceId) {
@@ -154,7 +164,7 @@ pub fn Network.retire(edit self, lost: DeviceId) {
 
   @memory[station].retire(lost)
   proof after_save(old @memory, @flash, @air, station, @memory[station])
-  @flash[station] = @memory[station]
+  save_if_due(:gave_order, @memory[station], edit @flash[station])
 }
 
 pub fn Network.trim(edit self, id: DeviceId) {
@@ -190,8 +200,8 @@ pub fn Network.send(edit self, from: DeviceId, to: DeviceId) -> Bool {
       and @is_fresh(old @air.size)
   }
 
-  // Others will trim on the strength of this message, so a crash mustn't be able to take it back.
-  @save(from)
+  proof after_save(@memory, @flash, @air, from, @memory[from])
+  save_if_due(:turn_to_speak, @memory[from], edit @flash[from])
   message = @flash[from].message_for(to) else return false
   proof after_send(@flash[from], message, @flash)
   @air.push(message)
@@ -236,14 +246,21 @@ pub fn Network.deliver(edit self, at: Size) -> Bool {
   @memory[to].receive(@air[at])
   proof after_receive(old @memory[to], @memory[to], @air[at], @flash)
   proof keeps_after_receive(@written, old @memory[to], @memory[to], @air[at])
-
-  // The station saves a readmission as it gives it, like any order.
-  if to == station and @memory[station].knowledge.orders != @flash[station].knowledge.orders {
-    proof after_save(old @memory, @flash, @air, station, @memory[station])
-    @flash[station] = @memory[station]
-  }
-
+  proof after_save(old @memory, @flash, @air, to, @memory[to])
+  save_if_due(:took_message, @memory[to], edit @flash[to])
   @memory[to].owes_answer(@air[at])
+}
+
+// The step for a device that has taken a contact's last message, and owes no answer.
+pub fn Network.finish_contact(edit self, id: DeviceId) {
+  require id < @memory.size
+
+  claim never panics
+  claim @has_saved_orders(id) and identical(@memory, old @memory)
+  claim every other, own in @flash { other == id or identical(own, old @flash[other]) }
+
+  proof after_save(@memory, @flash, @air, id, @memory[id])
+  save_if_due(:finished_contact, @memory[id], edit @flash[id])
 }
 
 pub fn Network.drop(edit self, at: Size) { _ = @air.remove(at) }

@@ -145,8 +145,15 @@ proof fn after_save(memory: [Device], flash: [Device], air: [Message], id: Devic
   }
 }
 
+// A note closes its writer's earlier ones, and no entry closes a note that its writer lacks.
+spec fn closes_as_it_should(entry: Frozen<Entry>, writer: DeviceId, held: [Size]) -> Bool {
+  (entry.action is not :note(_) or entry.reach(writer) == entry.position)
+    and every author, count in held { entry.reach(author) <= count }
+}
+
 proof fn after_write(fleet: Network, id: DeviceId, own: Device) {
   require id < fleet.memory.size and own.has_written_since(fleet.memory[id])
+  require closes_as_it_should(own.journal.latest(id), id, fleet.memory[id].knowledge.holds[id])
 
   spec memory = fleet.memory.with_item_at(id, own)
   spec flash = fleet.flash.with_item_at(id, own)
@@ -154,6 +161,7 @@ proof fn after_write(fleet: Network, id: DeviceId, own: Device) {
   claim is_consistent(memory, flash, fleet.air)
   claim is_true_to(written, memory, flash, fleet.air) and written.continues(fleet.written)
   claim every author, entries in written.by_author { saved(flash, author, author) == entries.size }
+  claim keeps_open_notes(written, memory, flash, fleet.air)
   claim advances(fleet.flash, flash)
   claim written.numbers_deletions()
   claim own.journal.latest(id).action is :settlement
@@ -184,6 +192,7 @@ proof fn after_write(fleet: Network, id: DeviceId, own: Device) {
   history.after_append(fleet.written, fleet.memory[id].journal, own.journal, id)
   history.after_writing(fleet.written, fleet.memory[id].journal, own.journal, id)
   history.still_explains(fleet.written, written)
+  after_closing(fleet, id, own)
 }
 
 proof fn after_trim(before: Device, after: Device, flash: [Device]) {
@@ -213,10 +222,7 @@ proof fn after_closing(fleet: Network, id: DeviceId, own: Device) {
 
   spec latest = own.journal.latest(id)
 
-  require latest.action is not :note(_) or latest.reach(id) == latest.position
-  require every author, count in fleet.memory[id].knowledge.holds[id] {
-    latest.reach(author) <= count
-  }
+  require closes_as_it_should(latest, id, fleet.memory[id].knowledge.holds[id])
 
   spec written = fleet.written.with_entry(id, latest)
   claim keeps_open_notes(
