@@ -26,7 +26,7 @@ pub spec fn History.continues(self, earlier: History) -> Bool {
 // Whether each run has the very entries that its author wrote at those positions, and no entry up
 // to there speaks of a deletion that comes after.
 pub spec fn History.has_runs(self, runs: [Run]) -> Bool {
-  runs.size == @by_author.size and @is_closed(runs) and every author, run in runs {
+  runs.size == @by_author.size and @includes_known_deletions(runs) and every author, run in runs {
     run.end() <= @by_author[author].size and every position in run.start..run.end() {
       identical(run.entries[position - run.start], @by_author[author][position])
     }

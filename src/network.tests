@@ -164,7 +164,7 @@ fn check_blockers(own: Device) {
 }
 
 // Everyone visits the station three times: to hand over, to catch up, and to hear that all have.
-fn Trial.check_settles(edit self) {
+fn Trial.check_converges(edit self) {
   for _ in 0..3 {
     for ranger in 1..@model.memory.size { @meet(ranger, station, 6) }
   }
@@ -186,13 +186,13 @@ fn run_trial(seed: Int, devices: Size, steps: Int) -> Int {
   }
 
   readmissions = trial.readmissions
-  trial.check_settles()
+  trial.check_converges()
   readmissions
 }
 
 type Devices = Int where 2 <= it <= 5
 
-test "any history agrees with the model, and then settles" (seed: Int, devices: Devices) {
+test "any history agrees with the model, and then converges" (seed: Int, devices: Devices) {
   _ = run_trial(seed, devices, 150)
 }
 

@@ -86,7 +86,7 @@ fn Trial.check(edit self) {
 }
 
 // Everyone visits the station three times: to hand over, to catch up, and to hear that all have.
-fn Trial.check_settles(edit self) {
+fn Trial.check_converges(edit self) {
   for _ in 0..3 {
     for ranger in 1..@devices { @meet(ranger, 0, none, none) }
   }
@@ -107,13 +107,13 @@ fn run_trial(seed: Int, devices: Size, steps: Int) -> Int {
   }
 
   comebacks = trial.comebacks
-  trial.check_settles()
+  trial.check_converges()
   comebacks
 }
 
 type Devices = Int where 2 <= it <= 5
 
-test "any script prints what the model does, and then settles" (seed: Int, devices: Devices) {
+test "any script prints what the model does, and then converges" (seed: Int, devices: Devices) {
   _ = run_trial(seed, devices, 80)
 }
 
@@ -138,6 +138,6 @@ test "a script agrees with the model when its sites have more conditions than a 
     }
   }
 
-  trial.check_settles()
+  trial.check_converges()
   expect trial.comebacks > 0 and trial.run("tally station").count("not listed: ") == 2
 }

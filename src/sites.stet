@@ -29,7 +29,7 @@ pub type DeletedState = SiteState where it.note is none and not it.deletions.is_
 fn SiteState.deletions_by(self, device: DeviceId) -> Size { @deletions.get(device) else 0 }
 
 // The same, for claims, which may ask about any number.
-pub spec fn SiteState.tally(self, device: Int) -> Int {
+pub spec fn SiteState.deletion_count(self, device: Int) -> Int {
   if DeviceId.of(device) is some(id) { @deletions.get(id) else 0 } else { 0 }
 }
 
@@ -37,7 +37,8 @@ pub spec fn SiteState.tally(self, device: Int) -> Int {
 // one.
 pub spec fn SiteState.follows(self, seen: SiteState, author: DeviceId) -> Bool {
   every device: DeviceId {
-    @tally(device) == seen.tally(device) + if device == author and @note is none { 1 } else { 0 }
+    @deletion_count(device)
+      == seen.deletion_count(device) + if device == author and @note is none { 1 } else { 0 }
   }
 }
 

@@ -7,16 +7,16 @@ spec fn History.vouches(self, runs: [Run], site: Site, deleter: DeviceId, count:
     or (deleter < min(runs.size, @by_author.size) and any position, entry in @by_author[deleter] {
       position < runs[deleter].end()
         and entry.site == site
-        and entry.state().tally(deleter) >= count
+        and entry.state().deletion_count(deleter) >= count
     })
 }
 
 spec fn History.supports(self, runs: [Run], site: Site, state: SiteState) -> Bool {
-  every deleter: DeviceId { @vouches(runs, site, deleter, state.tally(deleter)) }
+  every deleter: DeviceId { @vouches(runs, site, deleter, state.deletion_count(deleter)) }
 }
 
 // News of a deletion never travels faster than the deletion.
-spec fn History.is_closed(self, runs: [Run]) -> Bool {
+spec fn History.includes_known_deletions(self, runs: [Run]) -> Bool {
   opaque
   every author, written in @by_author {
     every position, entry in written {
@@ -38,8 +38,9 @@ pub spec fn History.numbers_deletions(self) -> Bool {
 }
 
 spec fn is_new_deletion(deletion: Frozen<Entry>, author: Int, earlier: [Frozen<Entry>]) -> Bool {
-  deletion.state().tally(author) > 0 and every entry in earlier {
-    entry.site != deletion.site or entry.state().tally(author) < deletion.state().tally(author)
+  deletion.state().deletion_count(author) > 0 and every entry in earlier {
+    entry.site != deletion.site
+      or entry.state().deletion_count(author) < deletion.state().deletion_count(author)
   }
 }
 
@@ -59,25 +60,26 @@ proof fn still_supports(
 }
 
 // Whoever holds, of each author's entries, the more of what two others hold.
-proof fn union_is_closed(history: History, first: [Run], second: [Run], both: [Run]) {
-  require history.is_closed(first) and history.is_closed(second)
+proof fn union_includes_deletions(history: History, first: [Run], second: [Run], both: [Run]) {
+  require history.includes_known_deletions(first) and history.includes_known_deletions(second)
   require first.size == both.size and second.size == both.size
   require every author, run in both { run.end() == max(first[author].end(), second[author].end()) }
 
-  claim history.is_closed(both)
+  claim history.includes_known_deletions(both)
 }
 
 // Only proofs call this. It's ordinary code because a spec function can't edit a Map.
-fn with_tally(state: SiteState, deleter: DeviceId, count: Size) -> SiteState {
+fn with_deletion_count(state: SiteState, deleter: DeviceId, count: Size) -> SiteState {
   require state.deletions.has(deleter)
 
   claim never panics
   claim every device: DeviceId {
-    result.tally(device) == if device == deleter { count } else { state.tally(device) }
+    result.deletion_count(device)
+      == if device == deleter { count } else { state.deletion_count(device) }
   }
 
   var deletions = copy state.deletions
-  if edit deletions.get(deleter) is some(tally) { tally = count }
+  if edit deletions.get(deleter) is some(known) { known = count }
   SiteState { deletions }
 }
 
@@ -91,10 +93,10 @@ proof fn vouches_for_merger(
 ) {
   require history.explains(journal) and journal.amounts_to(site, state)
 
-  claim history.vouches(journal.log, site, deleter, state.tally(deleter))
+  claim history.vouches(journal.log, site, deleter, state.deletion_count(deleter))
 
-  if not history.vouches(journal.log, site, deleter, state.tally(deleter)) {
-    spec known = with_tally(state, deleter, state.tally(deleter) - 1)
+  if not history.vouches(journal.log, site, deleter, state.deletion_count(deleter)) {
+    spec known = with_deletion_count(state, deleter, state.deletion_count(deleter) - 1)
     spec entries = history.up_to(journal.log)
     prove state.covers(state)
     prove history.is_covered(journal.log, site, state)
@@ -106,8 +108,8 @@ proof fn vouches_for_merger(
       }
     } by {
       prove history.supports(journal.log, site, entry.state())
-      prove history.vouches(journal.log, site, deleter, entry.state().tally(deleter))
-      prove entry.state().tally(deleter) < state.tally(deleter)
+      prove history.vouches(journal.log, site, deleter, entry.state().deletion_count(deleter))
+      prove entry.state().deletion_count(deleter) < state.deletion_count(deleter)
       prove state.knows_deletions_of(entry.state())
     }
 
@@ -115,14 +117,19 @@ proof fn vouches_for_merger(
   }
 }
 
-proof fn closed_after_append(history: History, before: Journal, after: Journal, author: DeviceId) {
+proof fn append_includes_deletions(
+  history: History,
+  before: Journal,
+  after: Journal,
+  author: DeviceId,
+) {
   require history.explains(before) and after.has_appended(author, before)
   require before.log[author].end() == history.by_author[author].size
   require before.allows(after.latest(author), author)
 
   spec latest = after.latest(author)
   spec next = history.with_entry(author, latest)
-  claim next.is_closed(after.log)
+  claim next.includes_known_deletions(after.log)
 
   prove every seen: SiteState {
     if before.amounts_to(latest.site, seen) and latest.state().follows(seen, author) {
@@ -130,7 +137,7 @@ proof fn closed_after_append(history: History, before: Journal, after: Journal, 
     }
   } by {
     prove every deleter: DeviceId {
-      history.vouches(before.log, latest.site, deleter, seen.tally(deleter))
+      history.vouches(before.log, latest.site, deleter, seen.deletion_count(deleter))
     } by {
       vouches_for_merger(history, before, latest.site, seen, deleter)
     }
@@ -158,7 +165,8 @@ proof fn counts_what_is_held(
     every position, held in written {
       if position < before.log[id].end() and held.site == entry.site {
         entry.state().knows_deletions_of(held.state())
-          and (entry.action is :note(_) or entry.state().tally(author) > held.state().tally(author))
+          and (entry.action is :note(_)
+            or entry.state().deletion_count(author) > held.state().deletion_count(author))
       }
     }
   }
@@ -170,7 +178,12 @@ proof fn counts_what_is_held(
   }
 }
 
-pub proof fn after_writing(history: History, before: Journal, after: Journal, author: DeviceId) {
+pub proof fn new_entry_counts_deletions(
+  history: History,
+  before: Journal,
+  after: Journal,
+  author: DeviceId,
+) {
   require history.explains(before)
     and history.numbers_deletions()
     and after.has_appended(author, before)
@@ -216,6 +229,6 @@ pub proof fn is_unheard_of(
     }
   } by {
     counts_what_is_held(history, own, deletion, deleter)
-    prove history.vouches(other.log, entry.site, deleter, entry.state().tally(deleter))
+    prove history.vouches(other.log, entry.site, deleter, entry.state().deletion_count(deleter))
   }
 }

@@ -19,7 +19,7 @@ proof fn explains_added(history: History, before: Journal, after: Journal, runs:
   counts_the_same(history, history, before, after)
 
   // Neither side speaks of a deletion that it lacks, so nor do the two together.
-  union_is_closed(history, before.log, runs, after.log)
+  union_includes_deletions(history, before.log, runs, after.log)
   prove history.has_runs(after.log)
   prove every site: Site {
     every bound: SiteState {
@@ -70,7 +70,7 @@ pub proof fn after_append(history: History, before: Journal, after: Journal, aut
 
   claim history.with_entry(author, after.latest(author)).explains(after)
 
-  closed_after_append(history, before, after, author)
+  append_includes_deletions(history, before, after, author)
   counts_the_same(history, history.with_entry(author, after.latest(author)), before, after)
 }
 

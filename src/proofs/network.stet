@@ -190,9 +190,9 @@ proof fn after_write(fleet: Network, id: DeviceId, own: Device) {
   prove fits(own, fleet.flash)
   after_save(fleet.memory, fleet.flash, fleet.air, id, own)
   history.after_append(fleet.written, fleet.memory[id].journal, own.journal, id)
-  history.after_writing(fleet.written, fleet.memory[id].journal, own.journal, id)
+  history.new_entry_counts_deletions(fleet.written, fleet.memory[id].journal, own.journal, id)
   history.still_explains(fleet.written, written)
-  after_closing(fleet, id, own)
+  write_keeps_open_notes(fleet, id, own)
 }
 
 proof fn after_trim(before: Device, after: Device, flash: [Device]) {
@@ -217,7 +217,7 @@ proof fn after_receive(before: Device, after: Device, message: Message, flash: [
   claim if after.knowledge.owner != station { fits(after, flash) }
 }
 
-proof fn after_closing(fleet: Network, id: DeviceId, own: Device) {
+proof fn write_keeps_open_notes(fleet: Network, id: DeviceId, own: Device) {
   require id < fleet.memory.size and own.has_written_since(fleet.memory[id])
 
   spec latest = own.journal.latest(id)
