@@ -1,6 +1,6 @@
 // Two devices meet, and take turns to speak until one has nothing to add or something goes wrong.
 import ./device { Device, Message }
-import ./knowledge { Knowledge, station }
+import ./knowledge { Knowledge, leaves_retired, station }
 import ./network { Network }
 import ./sites { DeviceId }
 
@@ -84,8 +84,8 @@ spec fn agree(ours: Knowledge, theirs: Knowledge) -> Bool {
 
 spec fn are_active(table: Knowledge, first: DeviceId, second: DeviceId) -> Bool {
   max(first, second) < table.orders.size
-    and table.orders[first] % 2 == 0
-    and table.orders[second] % 2 == 0
+    and not leaves_retired(table.orders[first])
+    and not leaves_retired(table.orders[second])
 }
 
 fn take_turns(edit fleet: Network, first: DeviceId, second: DeviceId, mishap: Mishap?) -> Outcome {

@@ -5,7 +5,7 @@ import ./disputes
 import ./entries { Action, Entry, includes }
 import ./history { History }
 import ./journal { Journal, Run }
-import ./knowledge { Knowledge, station }
+import ./knowledge { Knowledge, leaves_retired, station }
 import ./sites { DeviceId, Note, Site, SiteState }
 
 part proofs/device
@@ -23,7 +23,7 @@ pub type Message {
   claim ends_at(@body.runs(), @knowledge)
 
   // A device that the sender knows to be retired gets nothing but the station's snapshot.
-  claim (@body is :snapshot(_)) == (@knowledge.orders[@to] % 2 == 1)
+  claim (@body is :snapshot(_)) == leaves_retired(@knowledge.orders[@to])
   claim if @body is :snapshot(_) { @knowledge.owner == station }
 
 pub type Body = entries(List<Run>) | snapshot(Journal)

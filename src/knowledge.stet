@@ -32,6 +32,9 @@ pub fn Knowledge.new(owner: DeviceId, devices: Size) -> Knowledge {
 
 pub fn Knowledge.devices(self) -> Size { @orders.size }
 
+// Whether a device is retired once the station has given this many orders about it.
+pub spec fn leaves_retired(orders: Int) -> Bool { orders % 2 == 1 }
+
 pub fn Knowledge.is_active(self, device: DeviceId) -> Bool { @orders[device] % 2 == 0 }
 
 // How many of `author`'s entries every active device is known to hold.

@@ -6,7 +6,7 @@ import ./disputes
 import ./entries { Entry }
 import ./history { History }
 import ./journal { Run }
-import ./knowledge { Knowledge, station }
+import ./knowledge { Knowledge, leaves_retired, station }
 import ./sites { DeviceId, Note, Site, SiteState }
 import ./tally { Subject }
 
@@ -248,6 +248,13 @@ pub fn Network.deliver(edit self, at: Size) -> Bool {
   proof keeps_after_receive(@written, old @memory[to], @memory[to], @air[at])
   proof after_save(old @memory, @flash, @air, to, @memory[to])
   save_if_due(:took_message, @memory[to], edit @flash[to])
+
+  // The station's orders are now saved if they weren't before, so every device fits either way.
+  prove is_consistent(@memory, @flash, @air) by {
+    prove identical(@flash, old @flash)
+      or identical(@flash, (old @flash).with_item_at(to, @memory[to]))
+  }
+
   @memory[to].owes_answer(@air[at])
 }
 
@@ -310,7 +317,9 @@ spec fn orders_about(flash: [Device], id: Int) -> Int {
   }
 }
 
-spec fn counts_as_active(flash: [Device], id: Int) -> Bool { orders_about(flash, id) % 2 == 0 }
+spec fn counts_as_active(flash: [Device], id: Int) -> Bool {
+  not leaves_retired(orders_about(flash, id))
+}
 
 // Whether `own` has heard of every retirement and readmission that `other` has.
 spec fn knows_orders_of(own: Device, other: Device) -> Bool {

@@ -19,7 +19,9 @@ spec fn has_progressed(speaker: Knowledge, listener: Knowledge, messages: Int) -
     and speaker.orders.size == listener.orders.size
     and (messages < 1 or has_heard(speaker, listener))
     and (messages < 2 or speaker.holds[speaker.owner] == speaker.holds[listener.owner])
-    and (messages < 2 or speaker.owner != station or speaker.orders[listener.owner] % 2 == 0)
+    and (messages < 2
+      or speaker.owner != station
+      or not leaves_retired(speaker.orders[listener.owner]))
     and (messages < 3 or speaker.owner == station)
 }
 
@@ -28,7 +30,8 @@ proof fn after_turn(listener: Device, after: Device, message: Message, messages:
 
   require after.has_received(message, listener)
     and has_progressed(speaker, listener.knowledge, messages)
-  require min(speaker.owner, message.to) == station or speaker.orders[speaker.owner] % 2 == 0
+  require min(speaker.owner, message.to) == station
+    or not leaves_retired(speaker.orders[speaker.owner])
 
   claim if after.owes_answer(message) {
     has_progressed(after.knowledge, speaker, messages + 1)

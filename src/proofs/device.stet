@@ -47,7 +47,7 @@ pub spec fn Message.keeps_notes_of(self, written: History) -> Bool {
 pub spec fn Device.has_trimmed_since(self, before: Device) -> Bool {
   identical(@knowledge, before.knowledge) and every id, row in @knowledge.holds {
     every author, run in @journal.log {
-      if @knowledge.orders[id] % 2 == 0 {
+      if not leaves_retired(@knowledge.orders[id]) {
         run.start <= max(before.journal.log[author].start, row[author])
       }
     }
@@ -105,7 +105,7 @@ pub spec fn Device.is_readmitting(self, id: Int, message: Message, before: Devic
     and id == message.knowledge.owner
     and id < @knowledge.orders.size
     and id < before.knowledge.orders.size
-    and message.knowledge.orders[id] % 2 == 1
+    and leaves_retired(message.knowledge.orders[id])
     and message.knowledge.orders[id] >= before.knowledge.orders[id]
     and @knowledge.holds[id] == @knowledge.holds[station]
 }

@@ -37,7 +37,7 @@ spec fn may_be_saved(own: Device, flash: [Device]) -> Bool {
 // retirement.
 spec fn can_serve(id: Int, log: [Run], table: Knowledge, flash: [Device]) -> Bool {
   heard = table.orders.get(id) else 0
-  (heard % 2 == 1 and heard >= orders_about(flash, id))
+  (leaves_retired(heard) and heard >= orders_about(flash, id))
     or every author, run in log { run.start <= saved(flash, id, author) }
 }
 
@@ -46,7 +46,7 @@ spec fn has_fair_orders(table: Knowledge, flash: [Device]) -> Bool {
   every id, count in table.orders {
     orders_about(flash, id) <= count <= orders_about(flash, id) + 1
       and (count == orders_about(flash, id)
-        or count % 2 == 1
+        or leaves_retired(count)
         or every author, held in table.holds[station] { held <= saved(flash, id, author) })
   }
 }
@@ -66,7 +66,9 @@ spec fn allows_for_returns(table: Knowledge, flash: [Device]) -> Bool {
 }
 
 // Whether one of the orders after the first `heard` was a readmission.
-spec fn has_missed_a_return(heard: Int, given: Int) -> Bool { heard < given - given % 2 }
+spec fn has_missed_a_return(heard: Int, given: Int) -> Bool {
+  heard < if leaves_retired(given) { given - 1 } else { given }
+}
 
 spec fn is_sound(message: Message, flash: [Device]) -> Bool {
   opaque
@@ -214,7 +216,10 @@ proof fn after_receive(before: Device, after: Device, message: Message, flash: [
   require fits(before, flash) and is_sound(message, flash) and after.has_received(message, before)
 
   claim may_be_saved(after, flash)
-  claim if after.knowledge.owner != station { fits(after, flash) }
+  claim if after.knowledge.owner != station
+      or after.knowledge.orders == flash[station].knowledge.orders {
+    fits(after, flash)
+  }
 }
 
 proof fn write_keeps_open_notes(fleet: Network, id: DeviceId, own: Device) {
