@@ -3,6 +3,7 @@ import unicode
 import ./contact { Comeback, Outcome }
 import ./device { Device }
 import ./disputes
+import ./entries { Entry }
 import ./network { Network }
 import ./sites { DeviceId, Note, Site }
 
@@ -33,29 +34,35 @@ pub fn status(fleet: Network, names: [Text]) -> Text {
 pub fn conditions(fleet: Network, id: DeviceId, names: [Text]) -> Text {
   found = disputes.findings(fleet.memory[id].journal)
   notes = found.conditions
-  disputed = disputed_line(found.disputed.keys())
+  disputed = disputed_line(found.disputed)
   if notes.is_empty() { return "{names[id]} reports nothing\n{disputed}" }
 
   var rows = List<List<Text>>()
-  for site, note in notes {
+  for (site, note) in in_order(notes) {
     rows.push([site.kind.name, site.name, note.condition.value, byline(note, names)])
   }
 
-  "{names[id]} reports:\n{unicode.format_table(rows.sorted(), [])}{disputed}"
+  "{names[id]} reports:\n{unicode.format_table(rows, [])}{disputed}"
 }
 
 fn byline(note: Note, names: [Text]) -> Text { "{names[note.author]}, day {note.day}" }
 
-fn in_order(places: [Site]) -> List<Site> {
-  places.sorted_by(site => (site.kind.name, site.name[..]))
+// The one order in which every view lists sites: fences first, and then by name.
+fn in_order<T>(by_site: Map<Site, T>) -> List<(read Site, read T)> {
+  var pairs = List<(read Site, read T)>()
+  for site, value in by_site { pairs.push((site, value)) }
+  pairs.sort_by(((site, _)) => (site.kind is not :fence, site.name[..]))
+  pairs
 }
 
-fn disputed_line(places: [Site]) -> Text {
-  if places.is_empty() { return "" }
-  labels = in_order(places).map(site => "{site.kind.name} {site.name}")
+// A line that can't send control characters to the terminal, whatever a site in it is called. As a
+// table's only cell, it shows a name exactly as the tables above it do.
+fn safe_line(take line: Text) -> Text { unicode.format_table([[line]], []) }
 
-  // As a table's cell, a site's name can't send control characters to the terminal.
-  unicode.format_table([["disputed: {labels.join(", ")}"]], [])
+fn disputed_line(disputed: Map<Site, List<Frozen<Entry>>>) -> Text {
+  if disputed.is_empty() { return "" }
+  labels = in_order(disputed).map(((site, _)) => "{site.kind.name} {site.name}")
+  safe_line("disputed: {labels.join(", ")}")
 }
 
 pub fn disputed_notes(fleet: Network, id: DeviceId, names: [Text]) -> Text {
@@ -64,14 +71,14 @@ pub fn disputed_notes(fleet: Network, id: DeviceId, names: [Text]) -> Text {
   if disputed.is_empty() { return "{names[id]} has no disputed notes\n" }
 
   var rows = List<List<Text>>()
-  for site in in_order(disputed.keys()) {
+  for (site, entries) in in_order(disputed) {
     against: Text = if found.conditions.get(site) is some(reported) {
       "against {reported.condition} ({byline(reported, names)})"
     } else {
       "against a deletion"
     }
 
-    for note in disputed[site].filter_map(entry => entry.note()).sorted_by(note => note.author) {
+    for note in entries.filter_map(entry => entry.note()).sorted_by(note => note.author) {
       rows.push([site.kind.name, site.name, note.condition.value, byline(note, names), against])
     }
   }
@@ -83,9 +90,8 @@ pub fn tally(fleet: Network, id: DeviceId, names: [Text]) -> Text {
   counted = fleet.memory[id].journal.tally()
   if counted.notes == 0 { return "{names[id]} has counted no notes\n" }
 
-  var rows = List<List<Text>>(), footnotes = List<List<Text>>()
-  for site in in_order(counted.by_site.keys()) {
-    here = counted.by_site[site]
+  var rows = List<List<Text>>(), footnotes = Text()
+  for (site, here) in in_order(counted.by_site.value) {
     listed = here.rows()
     for row in listed.sorted_by(row => (-row.notes, row.condition.value[..])) {
       rows.push([site.kind.name, site.name, row.condition.value, Int(row.notes).with_noun("note")])
@@ -93,14 +99,13 @@ pub fn tally(fleet: Network, id: DeviceId, names: [Text]) -> Text {
 
     unlisted = Int(here.notes - listed.sum(row => row.notes))
     if unlisted > 0 {
-      footnotes.push([
-        "not listed: {unlisted.with_noun("more note")} on {site.kind.name} {site.name}",
-      ])
+      more = unlisted.with_noun("more note")
+      footnotes += safe_line("not listed: {more} on {site.kind.name} {site.name}")
     }
   }
 
   heading = "{names[id]} has counted {Int(counted.notes).with_noun("note")}:"
-  "{heading}\n{unicode.format_table(rows, [])}{unicode.format_table(footnotes, [])}"
+  "{heading}\n{unicode.format_table(rows, [])}{footnotes}"
 }
 
 pub fn outcome(contact: Outcome, names: [Text]) -> Text {
