@@ -98,10 +98,12 @@ pub fn Journal.state_of(self, site: Site) -> SiteState {
   var state = state_in(@summary.states, site)
   for run in @log {
     spec earlier = state
-    for at, entry in run.entries {
+
+    // Newest first, since merging an entry that adds nothing copies nothing.
+    for at, entry in reverse run.entries {
       invariant every bound: SiteState {
         bound.covers(state)
-          == (bound.covers(earlier) and covers_entries(bound, site, run.entries[..at]))
+          == (bound.covers(earlier) and covers_entries(bound, site, run.entries[at..]))
       }
 
       if entry.site == site and entry.written_state() is some(written) {

@@ -57,17 +57,17 @@ pub spec fn SiteState.covers(self, other: SiteState) -> Bool {
     and (not other.knows_deletions_of(self) or is_at_least(@note, other.note))
 }
 
-pub fn SiteState.merged(self, other: SiteState) -> SiteState {
+pub fn SiteState.merged(take self, other: SiteState) -> SiteState {
   // The result is the least state that covers both.
-  claim result.covers(self) and result.covers(other)
+  claim result.covers(old self) and result.covers(other)
   claim every bound: SiteState {
-    bound.covers(result) == (bound.covers(self) and bound.covers(other))
+    bound.covers(result) == (bound.covers(old self) and bound.covers(other))
   }
 
   // A note survives only if its writer had heard of every deletion on both sides.
   claim result.note is none
-    or (result.note == @note and @knows_deletions_of(other))
-    or (result.note == other.note and other.knows_deletions_of(self))
+    or (result.note == old @note and (old self).knows_deletions_of(other))
+    or (result.note == other.note and other.knows_deletions_of(old self))
 
   match (@knows_deletions_of(other), other.knows_deletions_of(self)) {
     (true, true) => if is_at_least(@note, other.note) { self } else { other }

@@ -50,7 +50,8 @@ pub fn merge_into(edit states: Map<Site, SiteState>, entries: [Frozen<Entry>]) {
 
   for entry in entries {
     if entry.written_state() is some(written) {
-      states[entry.site] = state_in(states, entry.site).merged(written)
+      edit state = states.get_or_insert(entry.site, SiteState {})
+      state = state.merged(written)
     }
   }
 }
