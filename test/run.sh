@@ -6,6 +6,18 @@ examples=$(dirname "$0")/../examples
 "$PROGRAM" run "$examples/lost-handheld.txt" > out
 diff "$examples/lost-handheld.out" out
 
+# Each of the three scripts in README.md prints what the page shows after it.
+awk '
+  /^tmp.main run - <</ { n++; file = "shown" n ".txt"; is_due = 1; next }
+  /^```text$/ && is_due { file = "shown" n ".out"; is_due = 0; next }
+  /^(END|```)$/ { file = "" }
+  file { print > file }
+' "$(dirname "$0")/../README.md"
+for n in 1 2 3; do
+  "$PROGRAM" run "shown$n.txt" > out
+  sed '$d' out | diff "shown$n.out" -
+done
+
 code=0
 printf 'rangers \377\n' | "$PROGRAM" run - > out 2> err || code=$?
 test "$code" = 2
