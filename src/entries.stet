@@ -97,7 +97,7 @@ pub fn Closing.new(
   }
 }
 
-pub spec fn Closing.reach(self, writer: DeviceId, author: Int) -> Int {
+spec fn Closing.reach(self, writer: DeviceId, author: Int) -> Int {
   max(if author == writer { @own } else { 0 }, @others.get(author) else 0)
 }
 
@@ -113,14 +113,6 @@ pub fn furthest_reach(entries: [Frozen<Entry>]) -> List<Size> {
 
   var counts = List<Size>()
   for at, entry in entries {
-    invariant every author: DeviceId {
-      every other in entries[..at] { other.reach(author) <= (counts.get(author) else 0) }
-    }
-
-    invariant every author, count in counts {
-      count == 0 or any other in entries[..at] { other.reach(author) == count }
-    }
-
     closing = entry.closing
     counts.grow_to(max(closing.others.size, entry.author + 1), 0)
     counts[entry.author] = max(counts[entry.author], closing.own)

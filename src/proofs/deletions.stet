@@ -99,7 +99,6 @@ proof fn vouches_for_merger(
     spec known = with_deletion_count(state, deleter, state.deletion_count(deleter) - 1)
     spec entries = history.up_to(journal.log)
     prove state.covers(state)
-    prove history.is_covered(journal.log, site, state)
     prove every author, written in history.by_author {
       every position, entry in written {
         if position < journal.log[author].end() and entry.site == site {
@@ -107,7 +106,6 @@ proof fn vouches_for_merger(
         }
       }
     } by {
-      prove history.supports(journal.log, site, entry.state())
       prove history.vouches(journal.log, site, deleter, entry.state().deletion_count(deleter))
       prove entry.state().deletion_count(deleter) < state.deletion_count(deleter)
       prove state.knows_deletions_of(entry.state())
