@@ -51,9 +51,8 @@ None.
   does, and the notes that pass that way count.
 - A device that knows it's retired won't sync with a ranger, unless that ranger brings news of its
   readmission.
-- Nobody has to ask for a readmission: the station gives it once the device has installed a
-  snapshot. If the station gains entries between its snapshot and the device's answer, it sends a
-  new snapshot first.
+- If the station gains entries between its snapshot and the device's answer, it sends a new
+  snapshot before it readmits the device.
 - A retired device can go on writing notes and settling, even partway through rejoining.
 
 ### What's printed
